@@ -1,0 +1,107 @@
+// When a customer may be taken offline: inside its weekly maintenance windows, and outside its
+// freezes.
+
+// A time, counted in minutes from the start of 1970 in UTC.
+pub type Minute = Int
+
+pub const hour = 60
+pub const day = 24 * hour
+pub const week = 7 * day
+const first_monday = 4 * day
+
+// A stretch of time that comes back every week. `opens` is counted from Monday at 00:00.
+pub data Window { opens: Int, length: Int } where 0 <= opens < week and 1 <= length <= day
+
+// `end` is the first minute after the freeze.
+pub data Freeze { start: Minute, end: Minute } where start < end
+
+pub data Calendar { windows: List<Window>, freezes: List<Freeze> = [] }
+
+spec fn Calendar.is_in_window(self, minute: Int) -> Bool {
+  any window in @windows {
+    (minute - first_monday - window.opens).floor_mod(week) < window.length
+  }
+}
+
+// The customer may be offline during this minute.
+pub spec fn Calendar.permits(self, minute: Int) -> Bool {
+  @is_in_window(minute) and every freeze in @freezes { not freeze.start <= minute < freeze.end }
+}
+
+pub spec fn Calendar.permits_all(self, start: Int, end: Int) -> Bool {
+  every minute in start..end { @permits(minute) }
+}
+
+fn Window.minutes_since_opening(self, now: Minute) -> Int {
+  (now - first_monday - @opens).floor_mod(week)
+}
+
+fn Window.is_open(self, now: Minute) -> Bool { @minutes_since_opening(now) < @length }
+
+// Windows that touch or overlap count as one.
+fn Calendar.windows_close_at(self, now: Minute, horizon: Minute) -> Minute {
+  require now <= horizon
+
+  claim now <= result <= horizon
+  claim every minute in now..result { @is_in_window(minute) }
+  claim result == horizon or not @is_in_window(result)
+
+  var until = now
+  while until < min(horizon, now + week) {
+    invariant now <= until and every minute in now..until { @is_in_window(minute) }
+
+    window = @windows.first_where(each => each.is_open(until)) else return until
+    until += window.length - window.minutes_since_opening(until)
+  }
+
+  // Windows that stay open for a whole week never close.
+  prove every minute in now..horizon { @is_in_window(minute) } by {
+    prove @is_in_window(now + (minute - now).floor_mod(week))
+  }
+
+  horizon
+}
+
+// Returns the first minute from `now` on at which the customer has to be online, or `horizon` if
+// that comes sooner.
+pub fn Calendar.closes_at(self, now: Minute, horizon: Minute) -> Minute {
+  require now <= horizon
+
+  claim now <= result <= horizon
+  claim @permits_all(now, result)
+  claim result == horizon or not @permits(result)
+
+  var until = @windows_close_at(now, horizon)
+  for freeze in @freezes {
+    if now < freeze.end { until = min(until, max(freeze.start, now)) }
+  }
+
+  until
+}
+
+pub fn Calendar.fits(self, start: Minute, length: Size) -> Bool {
+  claim result == @permits_all(start, start + length)
+
+  @closes_at(start, start + length) == start + length
+}
+
+// Returns the first time from `earliest` to `latest` at which `length` minutes of work fit.
+pub fn Calendar.next_start(self, earliest: Minute, latest: Minute, length: Size) -> Minute? {
+  var start = earliest
+  while start <= latest {
+    closed = @closes_at(start, start + length)
+    if closed == start + length { return start }
+    start = try @next_chance(closed)
+  }
+
+  none
+}
+
+// Returns the end of the freeze that `closed` is in, or else the next opening of a window.
+fn Calendar.next_chance(self, closed: Minute) -> Minute? {
+  if @freezes.first_where(freeze => freeze.start <= closed < freeze.end) is some(freeze) {
+    return freeze.end
+  }
+
+  @windows.map(window => closed + week - window.minutes_since_opening(closed)).min()
+}
