@@ -1,0 +1,51 @@
+// The facts that every node is given at the start, and that never change.
+import ./calendar { Calendar, Minute }
+
+// Versions are listed oldest first, so a larger id is a newer version.
+pub type VersionId = index of Campaign.versions
+pub type ServerId = index of Campaign.servers
+pub type CustomerId = index of Campaign.customers
+
+// The upper limit only keeps sums from overflowing.
+pub type Amount = Int where 1 <= it <= 1_000_000_000
+pub type Percent = Int where 0 <= it <= 100
+
+pub data Version { name: Text, is_required: Bool }
+
+pub data Machine { name: Text, capacity: Amount, first_version: VersionId }
+
+pub data Customer {
+  name: Text,
+  size: Amount,
+  first_home: ServerId,
+  move_minutes: Amount,
+  retreat_minutes: Amount,
+  calendar: Calendar,
+}
+
+pub data Campaign {
+  start: Minute,
+  end: Minute,
+  versions: List<Version>,
+  servers: List<Machine>,
+  customers: List<Customer>,
+  reinstall_minutes: Amount,
+} where start < end and versions.size > 0
+
+pub fn Customer.minutes_needed(self) -> Size { @move_minutes + @retreat_minutes }
+
+pub fn Campaign.target(self) -> VersionId { VersionId.at(@versions, @versions.size - 1) }
+
+// A customer may stay on its version or go forward, but not past a required one.
+pub fn Campaign.allows_step(self, from: VersionId, to: VersionId) -> Bool {
+  from <= to and every between in Int(from) + 1..Int(to) { not @versions[between].is_required }
+}
+
+// Returns the furthest version that a customer can reach in one move.
+pub fn Campaign.next_stop(self, from: VersionId) -> VersionId {
+  for id: VersionId, version in @versions {
+    if id > from and version.is_required { return id }
+  }
+
+  @target()
+}
