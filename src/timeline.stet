@@ -1,0 +1,12 @@
+// The things that happen in a campaign, as the nodes report them. No node reads these.
+import ./calendar { Minute }
+import ./campaign { VersionId }
+import ./protocol { Failure, Move }
+
+pub type Event =
+  | move_started(Move, from_version: VersionId, window_end: Minute)
+  | move_canceled(Move)
+  | arrived(Move)
+  | released(Move)
+  | retreat_started(Move, Failure)
+  | returned(Move)
