@@ -2,7 +2,7 @@
 // world, which may be out of date, and so checks every order against its own state and the clock.
 import ./calendar { Minute }
 import ./campaign { Amount, Campaign, CustomerId, ServerId, VersionId }
-import ./protocol { Failure, Message, Move, Verdict, retry_minutes }
+import ./protocol { Failure, Message, Move, Reinstall, Verdict, retry_minutes }
 import ./timeline { Event }
 
 // Why a customer takes up room on this server.
@@ -15,8 +15,11 @@ pub type Stay =
 
 pub data Room { size: Amount, stay: Stay }
 
+// A failed reinstall leaves the machine blank.
+pub type System = running(VersionId) | installing(Reinstall) | blank
+
 // Work that takes the machine some time.
-pub type Job = transfer(Move) | retreat(Move)
+pub type Job = transfer(Move) | retreat(Move) | install(Reinstall)
 
 pub type Input = message(Message) | job_done(Job) | job_failed(Job, Failure) | alarm(Move)
 
@@ -27,16 +30,19 @@ pub data Reaction {
   event: Event? = none,
 }
 
+// All of this survives a crash. Jobs and alarms don't.
 pub type Host {
   pub readonly id: ServerId,
   pub readonly capacity: Amount,
-  pub readonly version: VersionId,
+  pub readonly system: System,
   pub readonly rooms: Map<CustomerId, Room>,
-  // These two let the server recognize a message that's repeated or late.
+  // These three let the server recognize a message that's repeated or late.
   pub readonly answered: Set<Move> = Set(),
   pub readonly verdicts: Map<Move, Verdict> = Map(),
+  pub readonly last_reinstall: Int = 0,
 }
   claim @rooms.values().sum(room => room.size) <= @capacity
+  claim @system is :running(_) or @rooms.is_empty()
 
 pub fn Host.new(campaign: Campaign, id: ServerId) -> Host {
   machine = campaign.servers[id]
@@ -48,12 +54,30 @@ pub fn Host.new(campaign: Campaign, id: ServerId) -> Host {
   }
 
   if load(rooms) > machine.capacity { panic("a campaign's file is checked for overloaded servers") }
-  Host { id, capacity: machine.capacity, version: machine.first_version, rooms }
+  Host { id, capacity: machine.capacity, system: :running(machine.first_version), rooms }
 }
 
 fn load(rooms: Map<CustomerId, Room>) -> Int { rooms.values().sum(room => Int(room.size)) }
 
 pub fn Host.stay(self, customer: CustomerId) -> Stay? { @rooms.get(customer)?.stay }
+
+// Returns none while the machine is blank or being reinstalled.
+pub fn Host.version(self) -> VersionId? {
+  if @system is :running(version) { version } else { none }
+}
+
+// Returns the inputs that the server has to handle after a crash, to make up for the jobs and
+// alarms that it lost.
+pub fn Host.recovery(self) -> List<Input> {
+  if @system is :installing(order) { return [:job_failed(:install(order), :crashed)] }
+
+  @rooms.values().filter_map(room => match room.stay {
+    :living | :expected(_) => none
+    :arriving(move) => Input.job_failed(:transfer(move), :crashed)
+    :away(move, _) => Input.alarm(move)
+    :returning(move, _) => Input.job_failed(:retreat(move), :crashed)
+  })
+}
 
 pub fn Host.handle(edit self, campaign: Campaign, now: Minute, input: Input) -> Reaction {
   require input is not :message(message) or message.recipient() == :server(@id)
@@ -64,6 +88,8 @@ pub fn Host.handle(edit self, campaign: Campaign, now: Minute, input: Input) -> 
     :job_failed(:transfer(move), failure) => @finish_transfer(move, :failed(failure))
     :job_done(:retreat(move)) => @finish_retreat(move)
     :job_failed(:retreat(move), _) => Reaction { job: :retreat(move) }
+    :job_done(:install(order)) => @finish_reinstall(order, none)
+    :job_failed(:install(order), failure) => @finish_reinstall(order, failure)
     :alarm(move) if move.to == @id => @finish_transfer(move, :failed(:out_of_time))
     :alarm(move) => @ask_for_transfer(now, move)
   }
@@ -81,7 +107,8 @@ fn Host.receive(edit self, campaign: Campaign, now: Minute, message: Message) ->
     :transfer(move, deadline) => @start_transfer(campaign, now, move, deadline)
     :cancel(move) => @cancel(move)
     :verdict(move, verdict) => @follow_verdict(move, verdict)
-    :settled(_, _) => panic("that message is for the controller")
+    :reinstall(order) => @start_reinstall(order)
+    :settled(_, _) | :reinstall_ended(_, _) => panic("that message is for the controller")
   }
 }
 
@@ -96,7 +123,7 @@ fn Host.reserve(edit self, campaign: Campaign, move: Move) -> Reaction {
     some(_) => @refuse(move)
     none => {
       size = campaign.customers[move.customer].size
-      if @version != move.version or load(@rooms) + size > @capacity { return @refuse(move) }
+      if @version() != move.version or load(@rooms) + size > @capacity { return @refuse(move) }
       @rooms[move.customer] = Room { size, stay: :expected(move) }
       Reaction { send: :reserved(move) }
     }
@@ -160,13 +187,15 @@ fn Host.start_move(edit self, campaign: Campaign, now: Minute, move: Move) -> Re
   customer = campaign.customers[move.customer]
   window_end = customer.calendar.closes_at(now, campaign.end)
   @set_stay(move.customer, :away(move, window_end - customer.retreat_minutes))
-  Reaction { ..@ask_for_transfer(now, move), event: :move_started(move, @version, window_end) }
+  version = @version() else panic("a server with customers is running")
+  Reaction { ..@ask_for_transfer(now, move), event: :move_started(move, version, window_end) }
 }
 
 fn Host.may_start(self, campaign: Campaign, now: Minute, move: Move) -> Bool {
   customer = campaign.customers[move.customer]
   @stay(move.customer) == :living
-    and campaign.allows_step(@version, move.version)
+    and @system is :running(version)
+    and campaign.allows_step(version, move.version)
     and now + customer.minutes_needed() <= campaign.end
     and customer.calendar.fits(now, customer.minutes_needed())
 }
@@ -207,4 +236,31 @@ fn Host.finish_retreat(edit self, move: Move) -> Reaction {
   if current != move { return Reaction {} }
   @set_stay(move.customer, :living)
   Reaction { send: :settled(move, :failed(failure)), event: :returned(move) }
+}
+
+// Reinstalling.
+
+fn Host.start_reinstall(edit self, order: Reinstall) -> Reaction {
+  if @system is :installing(_) { return Reaction {} }
+
+  // An order that was refused stays refused, since the controller may have made other plans.
+  is_new = order.number > @last_reinstall
+  @last_reinstall = max(@last_reinstall, order.number)
+  if not is_new or not @rooms.is_empty() {
+    return Reaction { send: :reinstall_ended(order, @version()) }
+  }
+
+  @system = :installing(order)
+  Reaction { job: :install(order), event: :reinstall_started(order) }
+}
+
+fn Host.finish_reinstall(edit self, order: Reinstall, failure: Failure?) -> Reaction {
+  if @system != :installing(order) { return Reaction {} }
+  if failure is some(cause) {
+    @system = :blank
+    return Reaction { send: :reinstall_ended(order, none), event: :reinstall_failed(order, cause) }
+  }
+
+  @system = :running(order.version)
+  Reaction { send: :reinstall_ended(order, order.version), event: :reinstalled(order) }
 }

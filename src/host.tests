@@ -120,3 +120,51 @@ test "the destination refuses the wrong version, and a customer that doesn't fit
   move = scene.move
   expect (scene.relay(:reserve(move)).job == :transfer(move)) == (capacity == 60)
 }
+
+fn Scene.order(self, number: Int, host: Host) -> Reinstall {
+  Reinstall { number, server: host.id, version: @campaign.target() }
+}
+
+test "neither server is reinstalled while the customer might end up there" {
+  var scene = Scene()
+  move = scene.move
+  _ = scene.at_cedar(:message(:reserve(move)))
+  expect scene.relay(:reinstall(scene.order(1, scene.cedar))).job is none
+  expect scene.relay(:reinstall(scene.order(2, scene.ash))).job is none
+
+  _ = scene.relay(:reserved(move))
+  confirmation = scene.at_cedar(:job_done(:transfer(move)))
+  refused = scene.order(3, scene.ash)
+  expect scene.relay(:reinstall(refused)).job is none
+
+  _ = scene.relay(confirmation.send)
+  expect scene.relay(:reinstall(refused)).job is none
+  order = scene.order(4, scene.ash)
+  expect scene.relay(:reinstall(order)).job == :install(order)
+  expect scene.at_ash(:job_done(:install(order))).send == :reinstall_ended(order, order.version)
+  expect scene.relay(:reinstall(order)) == Reaction { send: :reinstall_ended(order, order.version) }
+}
+
+test "a crash in a reinstall leaves a blank machine, which takes no customers" {
+  var scene = Scene()
+  move = scene.move
+  order = scene.order(1, scene.cedar)
+  _ = scene.relay(:reinstall(order))
+  [input] = scene.cedar.recovery() else panic("there's one job")
+  expect scene.at_cedar(input).send == :reinstall_ended(order, none)
+  expect scene.relay(:reserve(move)).send == :settled(move, :failed(:refused))
+}
+
+test "a crash fails a transfer, and restarts a retreat" {
+  var scene = Scene()
+  move = scene.move
+  _ = scene.relay(:reserve(move))
+  expect scene.ash.recovery() == [:alarm(move)]
+
+  [lost_transfer] = scene.cedar.recovery() else panic("there's one job")
+  verdict = scene.at_cedar(lost_transfer)
+  expect scene.relay(verdict.send).event == :retreat_started(move, :crashed)
+
+  [lost_retreat] = scene.ash.recovery() else panic("there's one job")
+  expect scene.at_ash(lost_retreat).job == :retreat(move)
+}

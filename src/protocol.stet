@@ -24,7 +24,10 @@ pub data Move {
   version: VersionId,
 }
 
-pub type Failure = refused | canceled | out_of_time | conversion_failed
+// Later orders have larger numbers.
+pub data Reinstall { number: Int, server: ServerId, version: VersionId }
+
+pub type Failure = refused | canceled | out_of_time | conversion_failed | crashed
 pub type Verdict = arrived | failed(Failure)
 
 pub type Message =
@@ -34,6 +37,8 @@ pub type Message =
   | cancel(Move)
   | verdict(Move, Verdict)
   | settled(Move, Verdict)
+  | reinstall(Reinstall)
+  | reinstall_ended(Reinstall, running: VersionId?)  // It may have been refused, or have failed.
 
 pub type Node = controller | server(ServerId)
 
@@ -41,6 +46,7 @@ pub fn Message.recipient(self) -> Node {
   match self {
     :reserve(move) | :transfer(move, _) | :cancel(move) => :server(move.to)
     :reserved(move) | :verdict(move, _) => :server(move.from)
-    :settled(_, _) => :controller
+    :reinstall(order) => :server(order.server)
+    :settled(_, _) | :reinstall_ended(_, _) => :controller
   }
 }

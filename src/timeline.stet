@@ -1,7 +1,7 @@
 // The things that happen in a campaign, as the nodes report them. No node reads these.
 import ./calendar { Minute }
 import ./campaign { VersionId }
-import ./protocol { Failure, Move }
+import ./protocol { Failure, Move, Reinstall }
 
 pub type Event =
   | move_started(Move, from_version: VersionId, window_end: Minute)
@@ -10,3 +10,6 @@ pub type Event =
   | released(Move)
   | retreat_started(Move, Failure)
   | returned(Move)
+  | reinstall_started(Reinstall)
+  | reinstalled(Reinstall)
+  | reinstall_failed(Reinstall, Failure)
