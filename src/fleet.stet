@@ -1,0 +1,49 @@
+// The controller's picture of the servers and the customers. It only changes when the controller
+// gives an order or hears how one ended, so it can lag behind the truth.
+import ./calendar { Minute }
+import ./campaign { Campaign, CustomerId, ServerId, VersionId }
+import ./protocol { Move, Reinstall }
+
+// While a server is being reinstalled, `version` is the one that it's being given.
+pub data ServerView { version: VersionId?, reinstall: Reinstall? = none }
+
+// A customer that's moving takes up room both at `home` and at its destination.
+pub data CustomerView { home: ServerId, move: Move? = none, rests_until: Minute }
+
+pub data Fleet {
+  servers: SideTable<ServerId, ServerView>,
+  customers: SideTable<CustomerId, CustomerView>,
+}
+
+pub fn Fleet.new(campaign: Campaign) -> Fleet {
+  Fleet {
+    servers: SideTable.filled_by(campaign.servers, machine => ServerView {
+      version: machine.first_version,
+    }),
+    customers: SideTable.filled_by(campaign.customers, customer => CustomerView {
+      home: customer.first_home,
+      rests_until: campaign.start,
+    }),
+  }
+}
+
+pub fn Fleet.version_of(self, customer: CustomerId) -> VersionId {
+  @servers[@customers[customer].home].version else panic("a server with customers has a version")
+}
+
+pub fn Fleet.loads(self, campaign: Campaign) -> SideTable<ServerId, Int> {
+  var loads = SideTable<ServerId, Int>.filled(campaign.servers, 0)
+  for id: CustomerId, customer in campaign.customers {
+    view = @customers[id]
+    loads[view.home] += customer.size
+    if view.move is some(move) { loads[move.to] += customer.size }
+  }
+
+  loads
+}
+
+pub fn Fleet.has_everyone_arrived(self, campaign: Campaign) -> Bool {
+  @customers.items.all(
+    view => view.move is none and @servers[view.home].version == campaign.target()
+  )
+}

@@ -1,0 +1,146 @@
+// Decides who should move where in the coming week, and which empty servers to reinstall for them.
+//
+// Empty machines are what a campaign runs short of, so room goes first to the customers of the
+// servers that are closest to empty. A bad plan can slow a campaign down, but it can't break a
+// rule, since the servers check every order.
+import ./calendar { Minute, week }
+import ./campaign { Campaign, CustomerId, ServerId, VersionId }
+import ./fleet { Fleet }
+
+pub data Trip { customer: CustomerId, to: ServerId, start: Minute }
+
+pub data Plan { trips: List<Trip>, reinstalls: List<(ServerId, VersionId)> }
+
+// A customer that could start to move within a week.
+data Traveler { id: CustomerId, size: Int, version: VersionId, start: Minute }
+
+// The customers of one server that aren't already moving. It's blocked if one of them isn't a
+// traveler, and then it can't be emptied this week.
+data Group {
+  server: ServerId,
+  travelers: List<Traveler> = [],
+  load: Int = 0,
+  is_blocked: Bool = false,
+}
+
+// A spare is empty, and may be given any version.
+type Role = spare | occupied | receiving | draining
+
+// A server as the plan so far would leave it. Room isn't counted as free until its customer has
+// really left.
+data Slot { version: VersionId?, free: Int, role: Role }
+
+type Slots = SideTable<ServerId, Slot>
+
+pub fn plan(campaign: Campaign, fleet: Fleet, now: Minute) -> Plan {
+  var slots = find_slots(campaign, fleet)
+  var groups = find_groups(campaign, fleet, now)
+  groups.sort_by(group => (group.is_blocked, group.load))
+
+  trips = book_upgrades(campaign, edit slots, edit groups)
+  if fleet.has_everyone_arrived(campaign) {
+    for edit slot in slots.items {
+      if slot.role is :spare { slot.version = campaign.target() }
+    }
+  }
+
+  var reinstalls = List<(ServerId, VersionId)>()
+  for id: ServerId, _ in campaign.servers {
+    if slots[id].version is some(version) and fleet.servers[id].version != version {
+      reinstalls.push((id, version))
+    }
+  }
+
+  Plan { trips, reinstalls }
+}
+
+fn find_slots(campaign: Campaign, fleet: Fleet) -> Slots {
+  loads = fleet.loads(campaign)
+  var slots = Slots.new()
+  for id: ServerId, machine in campaign.servers {
+    view = fleet.servers[id]
+    role: Role = if loads[id] == 0 and view.reinstall is none { :spare } else { :occupied }
+    slots.push(Slot { version: view.version, free: machine.capacity - loads[id], role })
+  }
+
+  for view in fleet.customers.items {
+    if view.move is some(move) { slots[move.to].role = :receiving }
+  }
+
+  slots
+}
+
+fn find_groups(campaign: Campaign, fleet: Fleet, now: Minute) -> List<Group> {
+  var groups = SideTable<ServerId, Group>.new()
+  for id: ServerId, _ in campaign.servers { groups.push(Group { server: id }) }
+
+  for id: CustomerId, customer in campaign.customers {
+    view = fleet.customers[id]
+    if view.move is not none { continue }
+
+    edit group = groups[view.home]
+    group.load += customer.size
+    earliest = max(now, view.rests_until)
+    latest = min(earliest + week, campaign.end - customer.minutes_needed())
+    if customer.calendar.next_start(earliest, latest, customer.minutes_needed()) is some(start) {
+      group.travelers.push(Traveler {
+        id,
+        size: customer.size,
+        version: fleet.version_of(id),
+        start,
+      })
+    } else {
+      group.is_blocked = true
+    }
+  }
+
+  // Large customers are the hardest to fit, so they choose first.
+  for edit group in groups.items { group.travelers.sort_by(traveler => -traveler.size) }
+  take groups.items
+}
+
+// Books as many travelers as fit onto their next version, and removes those from their groups.
+fn book_upgrades(campaign: Campaign, edit slots: Slots, edit groups: List<Group>) -> List<Trip> {
+  var trips = List<Trip>()
+  for edit group in groups {
+    group.travelers.retain(traveler => {
+      stop = campaign.next_stop(traveler.version)
+      if stop == traveler.version { return true }
+      trips.push(book(campaign, edit slots, traveler, stop, stop) else return true)
+      false
+    })
+  }
+
+  trips
+}
+
+// Sets room aside on the fullest server that runs a version from `oldest` to `newest`. As a last
+// resort, it gives a spare the newest of those.
+fn book(
+  campaign: Campaign,
+  edit slots: Slots,
+  traveler: Traveler,
+  oldest: VersionId,
+  newest: VersionId,
+) -> Trip? {
+  var best: (ServerId, (Bool, Bool, Int))? = none
+  for id: ServerId, _ in campaign.servers {
+    slot = slots[id]
+    if slot.free < traveler.size or slot.role is :draining { continue }
+    needs_reinstall = not slot.runs_one_of(oldest, newest)
+    if needs_reinstall and slot.role is not :spare { continue }
+    cost = (slot.role is :spare, needs_reinstall, slot.free)
+    if best is not some((_, lowest)) or cost < lowest { best = (id, cost) }
+  }
+
+  (to, _) = try best
+  edit slot = slots[to]
+  if not slot.runs_one_of(oldest, newest) { slot.version = newest }
+  slot.free -= traveler.size
+  slot.role = :receiving
+  Trip { customer: traveler.id, to, start: traveler.start }
+}
+
+fn Slot.runs_one_of(self, oldest: VersionId, newest: VersionId) -> Bool {
+  @version is some(version) and oldest <= version <= newest
+}

@@ -1,0 +1,39 @@
+import ./calendar { day, hour }
+import ./fixtures { small }
+
+// Describes the plan on the given day of the campaign, with times in hours since its start.
+fn describe(campaign: Campaign, days: Int = 0) -> List<Text> {
+  planned = plan(campaign, Fleet(campaign), campaign.start + days * day)
+  reinstalls = planned.reinstalls.map(((server, version)) => {
+    "{campaign.servers[server].name} gets {campaign.versions[version].name}"
+  })
+
+  reinstalls + planned.trips.map(trip => {
+    hours = (trip.start - campaign.start) / hour
+    "{campaign.customers[trip.customer].name} to {campaign.servers[trip.to].name} at {hours}"
+  })
+}
+
+test "a spare gets the required version, and a frozen customer isn't booked" {
+  expect describe(small()) == ["cedar gets 8.0", "Acme to cedar at 142", "Bakery to cedar at 14"]
+}
+
+test "scarce room goes to the server that can be emptied" {
+  campaign = small([(`"cedar", "capacity": 100`, `"cedar", "capacity": 60`)])
+  expect describe(campaign) == ["cedar gets 8.0", "Acme to cedar at 142"]
+
+  // Once the freeze is over, birch is the closer of the two to empty.
+  expect describe(campaign, days: 15)
+    == ["cedar gets 8.0", "Bakery to cedar at 374", "Tax Office to cedar at 361"]
+}
+
+test "nobody is booked for a move that would outlast the campaign" {
+  expect describe(small([("2027-03-31", "2027-03-06")]))
+    == ["cedar gets 8.0", "Bakery to cedar at 14"]
+}
+
+test "the spares get the last version once every customer has it" {
+  campaign =
+    small([(`"version": "7.0"},`, `"version": "9.0"},`), (`"version": "7.1"`, `"version": "9.0"`)])
+  expect describe(campaign) == ["cedar gets 9.0"]
+}
