@@ -1,0 +1,117 @@
+// The rules that the controller follows. It gives the plan's orders as they fall due, and repeats
+// each until it hears how it ended. It never gives up on one, because it can't know from silence
+// whether the order was carried out.
+import ./calendar { Minute, day, hour }
+import ./campaign { Campaign }
+import ./fleet { Fleet, ServerView }
+import ./planner { Trip }
+import ./protocol { Message, Move, Reinstall, Verdict, retry_minutes }
+
+// A customer that had to retreat is left in peace for this long.
+const rest_minutes = 12 * hour
+
+// All of this survives a crash.
+pub type Controller {
+  pub readonly fleet: Fleet,
+  orders_given: Int = 0,
+  next_plan: Minute,
+  next_retry: Minute? = none,
+}
+
+pub fn Controller.new(campaign: Campaign) -> Controller {
+  Controller { fleet: Fleet(campaign), next_plan: campaign.start }
+}
+
+pub fn Controller.next_wake(self) -> Minute { min(@next_plan, @next_retry else @next_plan) }
+
+pub fn Controller.is_done(self, campaign: Campaign) -> Bool {
+  @fleet.servers.items.all(view => view == ServerView { version: campaign.target() })
+    and @fleet.has_everyone_arrived(campaign)
+}
+
+// Returns the messages to send.
+pub fn Controller.wake(edit self, campaign: Campaign, now: Minute) -> List<Message> {
+  var messages = List<Message>()
+  if @next_retry is some(due) and due <= now {
+    messages = @open_orders()
+    @next_retry = none
+  }
+
+  if @next_plan <= now { messages.append(@follow_plan(campaign, now)) }
+  if @next_retry is none and not messages.is_empty() { @next_retry = now + retry_minutes }
+  messages
+}
+
+fn Controller.open_orders(self) -> List<Message> {
+  @fleet.servers.items.filter_map(view => view.reinstall.map(order => Message.reinstall(order)))
+    + @fleet.customers.items.filter_map(view => view.move.map(move => Message.reserve(move)))
+}
+
+fn Controller.follow_plan(edit self, campaign: Campaign, now: Minute) -> List<Message> {
+  plan = planner.plan(campaign, @fleet, now)
+  var messages = List<Message>()
+  for (server, version) in plan.reinstalls {
+    order = Reinstall { number: @next_number(), server, version }
+    @fleet.servers[server] = ServerView { version, reinstall: order }
+    messages.push(:reinstall(order))
+  }
+
+  // A plan only looks a week ahead, so there's a new one every midnight at least.
+  @next_plan = now - now.floor_mod(day) + day
+  for trip in plan.trips {
+    if trip.start > now {
+      @next_plan = min(@next_plan, trip.start)
+    } else if @fleet.servers[trip.to].reinstall is none {
+      messages.push(:reserve(@open_move(trip)))
+    }
+  }
+
+  messages
+}
+
+fn Controller.open_move(edit self, trip: Trip) -> Move {
+  move = Move {
+    number: @next_number(),
+    customer: trip.customer,
+    from: @fleet.customers[trip.customer].home,
+    to: trip.to,
+    version: @fleet.servers[trip.to].version else panic("a blank server isn't booked"),
+  }
+
+  @fleet.customers[trip.customer].move = move
+  move
+}
+
+fn Controller.next_number(edit self) -> Int {
+  @orders_given += 1
+  @orders_given
+}
+
+pub fn Controller.receive(edit self, now: Minute, message: Message) {
+  match message {
+    :settled(move, verdict) => {
+      if @fleet.customers[move.customer].move != move { return }
+      @close_move(now, move, verdict)
+    }
+    :reinstall_ended(order, version) => {
+      if @fleet.servers[order.server].reinstall != order { return }
+      @fleet.servers[order.server] = ServerView { version }
+    }
+    :reserve(_) | :reserved(_) | :transfer(_, _) | :cancel(_) | :verdict(_, _) | :reinstall(_) => {
+      panic("that message is for a server")
+    }
+  }
+
+  // Waiting a minute lets one plan answer all the news that comes in together.
+  @next_plan = min(@next_plan, now + 1)
+}
+
+fn Controller.close_move(edit self, now: Minute, move: Move, verdict: Verdict) {
+  edit view = @fleet.customers[move.customer]
+  view.move = none
+  match verdict {
+    :arrived => view.home = move.to
+    :failed(:refused | :canceled) => {}  // The customer was never offline.
+    :failed(:out_of_time | :conversion_failed | :crashed) => view.rests_until = now + rest_minutes
+  }
+}
