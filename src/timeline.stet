@@ -13,3 +13,5 @@ pub type Event =
   | reinstall_started(Reinstall)
   | reinstalled(Reinstall)
   | reinstall_failed(Reinstall, Failure)
+
+pub data Entry { at: Minute, event: Event }

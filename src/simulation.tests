@@ -1,0 +1,26 @@
+import ./calendar { hour }
+import ./fixtures { customer_id, small }
+
+fn versions_visited(simulation: Simulation, name: Str) -> List<Text> {
+  customer = customer_id(simulation.campaign, name)
+  simulation.timeline.filter_map(entry => {
+    :arrived(move) = entry.event else return none
+    if move.customer != customer { return none }
+    simulation.campaign.versions[move.version].name
+  })
+}
+
+test "one spare is enough to take everyone through the required version" {
+  simulation = run(small())
+  expect simulation.controller.is_done(simulation.campaign)
+  expect versions_visited(simulation, each("Acme", "Bakery", "Tax Office")) == ["8.0", "9.0"]
+  expect simulation.hosts.items.all(host => host.version() == simulation.campaign.target())
+}
+
+test "a window that fits exactly is used, and one that's a minute short isn't" {
+  expect versions_visited(run(small([("22:00-04:00", "22:00-01:00")])), "Acme") == ["8.0", "9.0"]
+
+  simulation = run(small([("22:00-04:00", "22:00-00:59")]))
+  expect versions_visited(simulation, "Acme").is_empty()
+  expect simulation.now == simulation.campaign.end
+}
