@@ -53,11 +53,16 @@ pub fn Host.new(campaign: Campaign, id: ServerId) -> Host {
     }
   }
 
-  if load(rooms) > machine.capacity { panic("a campaign's file is checked for overloaded servers") }
+  if total_size(rooms) > machine.capacity {
+    panic("a campaign's file is checked for overloaded servers")
+  }
+
   Host { id, capacity: machine.capacity, system: :running(machine.first_version), rooms }
 }
 
-fn load(rooms: Map<CustomerId, Room>) -> Int { rooms.values().sum(room => Int(room.size)) }
+fn total_size(rooms: Map<CustomerId, Room>) -> Int { rooms.values().sum(room => Int(room.size)) }
+
+pub fn Host.load(self) -> Int { total_size(@rooms) }
 
 pub fn Host.stay(self, customer: CustomerId) -> Stay? { @rooms.get(customer)?.stay }
 
@@ -123,7 +128,7 @@ fn Host.reserve(edit self, campaign: Campaign, move: Move) -> Reaction {
     some(_) => @refuse(move)
     none => {
       size = campaign.customers[move.customer].size
-      if @version() != move.version or load(@rooms) + size > @capacity { return @refuse(move) }
+      if @version() != move.version or @load() + size > @capacity { return @refuse(move) }
       @rooms[move.customer] = Room { size, stay: :expected(move) }
       Reaction { send: :reserved(move) }
     }

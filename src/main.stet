@@ -4,15 +4,25 @@ import io
 import system
 import ./campaign { Campaign }
 import ./campaign_file { InvalidCampaign }
+import ./narration
+import ./simulation
+import ./summary
 
 // Simulates a campaign that moves customers through software versions.
 data Options { command: Command }
 
 type Command =
-  | check(file: cli.FileOrDash)  // check a campaign file for mistakes
+  | run(file: cli.FileOrDash, Run)  // simulate a campaign, and print its timeline
+  | check(file: cli.FileOrDash)     // check a campaign file for mistakes
 
+data Run {
+  summary: Bool,  // leave out the timeline
+}
+
+Run is cli.Cli
 Options is cli.Cli { command as "COMMAND" }
 
+const unfinished: u8 = 1
 const bad_input: u8 = 2
 
 fn load(file: cli.FileOrDash) -> Campaign {
@@ -20,8 +30,19 @@ fn load(file: cli.FileOrDash) -> Campaign {
   campaign_file.parse(input.read_all())
 }
 
+fn run(campaign: Campaign, options: Run) -> u8 {
+  ended = simulation.run(campaign)
+  if not options.summary and not ended.timeline.is_empty() {
+    Console.print(narration.narrate(campaign, ended.timeline))
+  }
+
+  Console.print(summary.summarize(ended).trim_end())
+  if ended.controller.is_done(campaign) { 0 } else { unfinished }
+}
+
 fn perform(command: Command) -> u8 {
   match command {
+    :run(file, options) => run(load(file), options)
     :check(file) => {
       campaign = load(file)
       customers = campaign.customers.size.with_noun("customer", "customers")

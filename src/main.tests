@@ -2,6 +2,8 @@
 import server/scenarios { CommandResult, run_command, write_file }
 import ./fixtures { small_json, small_json_with }
 
+const small_output: [u8] = embed "../test/small.out"
+
 fn with_tool(scene: fn()) {
   scenarios.run(main, autostart: false, () => {
     write_file("small.json", small_json)
@@ -17,6 +19,29 @@ test "check accepts a good campaign, and says what's wrong with a bad one" with 
       == CommandResult { exit_code: 2, stderr: "pools: two servers are named ash\n" }
     expect run_command("check x")
       == CommandResult { exit_code: 2, stderr: "pools: \"x\": no such file or folder\n" }
+  })
+}
+
+test "run prints the timeline and the summary" with scenarios {
+  with_tool(() => {
+    expect run_command("run small.json") == CommandResult { stdout: small_output.utf8_lossy() }
+    expect run_command("run - --summary", input: small_json.utf8_lossy()).stdout
+      .starts_with("The campaign finished")
+  })
+}
+
+table Setback    | from: Str                  | to: Str                  | explanation: Str {
+  short_window   | "22:00-04:00"              | "22:00-23:00"            | "Acme  ash (7.0)  no window has the 3h"
+  no_spare       | `"cedar", "capacity": 100` | `"cedar", "capacity": 5` | "there's no room on 8.0"
+  short_campaign | "2027-03-31"               | "2027-03-12"             | "cedar (8.0)  time ran out before its next move"
+}
+
+test "an unfinished campaign exits with 1, and says what each customer waits for" with scenarios {
+  setback = each(Setback.all)
+  with_tool(() => {
+    write_file("c.json", small_json_with([(setback.from, setback.to)]))
+    result = run_command("run c.json --summary")
+    expect result.exit_code == 1 and result.stdout.contains(setback.explanation)
   })
 }
 

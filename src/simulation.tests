@@ -1,4 +1,3 @@
-import ./calendar { hour }
 import ./fixtures { customer_id, small }
 
 fn versions_visited(simulation: Simulation, name: Str) -> List<Text> {

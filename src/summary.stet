@@ -1,0 +1,98 @@
+// How the campaign stood when it ended. This asks the servers, and not the controller, which may
+// not have heard the latest news.
+import unicode
+import ./calendar { Calendar, week }
+import ./campaign { CustomerId, ServerId, VersionId }
+import ./narration { duration, timestamp }
+import ./simulation { Simulation }
+
+pub fn summarize(simulation: Simulation) -> Text {
+  [outcome(simulation), pools(simulation), work_done(simulation), left_behind(simulation)]
+    .filter(section => not section.is_empty())
+    .join("\n")
+}
+
+fn section(title: Str, rows: [List<Text>], alignments: [unicode.Align] = []) -> Text {
+  if rows.is_empty() { return "" }
+  lines = unicode.format_table(rows, alignments).lines().map(line => "  {line}\n")
+  "{title}:\n{lines.join("")}"
+}
+
+fn outcome(simulation: Simulation) -> Text {
+  campaign = simulation.campaign
+  when = timestamp(campaign, simulation.now)
+  if simulation.controller.is_done(campaign) {
+    "The campaign finished on {when}, after {duration(simulation.now - campaign.start)}.\n"
+  } else {
+    "The campaign was unfinished when its time ran out on {when}.\n"
+  }
+}
+
+fn pools(simulation: Simulation) -> Text {
+  var rows: List<List<Text>> = [["version", "servers", "customers", "used", "capacity"]]
+  for id: VersionId, version in simulation.campaign.versions {
+    if pool_row(simulation, version.name, id) is some(row) { rows.push(row) }
+  }
+
+  if pool_row(simulation, "(none)", none) is some(row) { rows.push(row) }
+  section("Pools", rows, [:left, :right, :right, :right, :right])
+}
+
+fn pool_row(simulation: Simulation, name: Str, version: VersionId?) -> List<Text>? {
+  hosts = simulation.hosts.items.filter(host => host.version() == version)
+  if hosts.is_empty() { return none }
+  online = hosts.sum(host => host.rooms.count((_, room) => room.stay is :living))
+  used = hosts.sum(host => host.load())
+  [name, "{hosts.size}", "{online}", "{used}", "{hosts.sum(host => Int(host.capacity))}"]
+}
+
+fn work_done(simulation: Simulation) -> Text {
+  timeline = simulation.timeline
+  arrived = timeline.count(entry => entry.event is :arrived(_))
+  retreated = timeline.count(entry => entry.event is :retreat_started(_, _))
+  canceled = timeline.count(entry => entry.event is :move_canceled(_))
+  reinstalled = timeline.count(entry => entry.event is :reinstalled(_))
+  failed = timeline.count(entry => entry.event is :reinstall_failed(_, _))
+  section("Work", [
+    ["moves", "{arrived} arrived, {retreated} retreated, {canceled} canceled"],
+    ["reinstalls", "{reinstalled} done, {failed} failed"],
+  ])
+}
+
+fn left_behind(simulation: Simulation) -> Text {
+  campaign = simulation.campaign
+  var rows = List<List<Text>>()
+  for id: CustomerId, customer in campaign.customers {
+    if simulation.hosts.items.first_where(host => host.stay(id) == :living) is not some(home) {
+      rows.push([customer.name, "offline", "its move hadn't ended"])
+      continue
+    }
+
+    version = home.version() else panic("a server with customers is running")
+    if version == campaign.target() { continue }
+    place = "{campaign.servers[home.id].name} ({campaign.versions[version].name})"
+    rows.push([customer.name, place, obstacle(simulation, id, campaign.next_stop(version))])
+  }
+
+  section("Not on {campaign.versions[campaign.target()].name}", rows)
+}
+
+fn obstacle(simulation: Simulation, id: CustomerId, stop: VersionId) -> Text {
+  campaign = simulation.campaign
+  customer = campaign.customers[id]
+  unfrozen = Calendar { windows: customer.calendar.windows }
+  if unfrozen.next_start(simulation.now, simulation.now + week, customer.minutes_needed()) is none {
+    return "no window has the {duration(customer.minutes_needed())} that its move and retreat need"
+  }
+
+  has_room = simulation.hosts.items.any(host => {
+    (host.version() == stop or host.rooms.is_empty())
+      and host.load() + customer.size <= host.capacity
+  })
+
+  if has_room {
+    "time ran out before its next move"
+  } else {
+    "there's no room on {campaign.versions[stop].name}"
+  }
+}
