@@ -3,6 +3,7 @@ import json { Json }
 import time
 import ./calendar { Calendar, Freeze, Minute, Window, day, hour }
 import ./campaign { Amount, Campaign, Customer, Machine, ServerId, Version, VersionId }
+import ./faults { Faults }
 
 type Name = Text where is_name(it), "can't be blank or hold control characters"
 
@@ -27,6 +28,7 @@ pub data CampaignFile {
   versions: List<VersionEntry>,
   servers: List<ServerEntry>,
   customers: List<CustomerEntry>,
+  faults: Faults = Faults {},
 }
 
 pub CampaignFile is Json
@@ -41,9 +43,9 @@ fn is_name(text: Str) -> Bool {
 
 fn invalid(message: Str) -> InvalidCampaign { InvalidCampaign { message } }
 
-pub fn parse(source: [u8]) -> Campaign {
+pub fn parse(source: [u8]) -> (Campaign, Faults) {
   file = json.decode_strict<CampaignFile>(source) catch e { fail invalid("{e}") }
-  file.to_campaign()
+  (file.to_campaign(), file.faults)
 }
 
 pub fn CampaignFile.to_campaign(self) -> Campaign {

@@ -16,7 +16,7 @@ pub fn small_json_with(changes: [(Str, Str)]) -> List<u8> {
 }
 
 pub fn small(changes: [(Str, Str)] = []) -> Campaign {
-  campaign_file.parse(small_json_with(changes))
+  campaign_file.parse(small_json_with(changes)).0
 }
 
 pub fn version_id(campaign: Campaign, name: Str) -> VersionId {

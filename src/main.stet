@@ -4,6 +4,7 @@ import io
 import system
 import ./campaign { Campaign }
 import ./campaign_file { InvalidCampaign }
+import ./faults { Faults }
 import ./narration
 import ./simulation
 import ./summary
@@ -16,7 +17,9 @@ type Command =
   | check(file: cli.FileOrDash)     // check a campaign file for mistakes
 
 data Run {
-  summary: Bool,  // leave out the timeline
+  seed: Int = 1,    // choose other random faults
+  no_faults: Bool,  // ignore the file's faults
+  summary: Bool,    // leave out the timeline
 }
 
 Run is cli.Cli
@@ -25,13 +28,14 @@ Options is cli.Cli { command as "COMMAND" }
 const unfinished: u8 = 1
 const bad_input: u8 = 2
 
-fn load(file: cli.FileOrDash) -> Campaign {
+fn load(file: cli.FileOrDash) -> (Campaign, Faults) {
   input = io.reader_or_stdin(file.path())
   campaign_file.parse(input.read_all())
 }
 
-fn run(campaign: Campaign, options: Run) -> u8 {
-  ended = simulation.run(campaign)
+fn run(file: cli.FileOrDash, options: Run) -> u8 {
+  (campaign, faults) = load(file)
+  ended = simulation.run(campaign, if options.no_faults { Faults {} } else { faults }, options.seed)
   if not options.summary and not ended.timeline.is_empty() {
     Console.print(narration.narrate(campaign, ended.timeline))
   }
@@ -42,9 +46,9 @@ fn run(campaign: Campaign, options: Run) -> u8 {
 
 fn perform(command: Command) -> u8 {
   match command {
-    :run(file, options) => run(load(file), options)
+    :run(file, options) => run(file, options)
     :check(file) => {
-      campaign = load(file)
+      (campaign, _) = load(file)
       customers = campaign.customers.size.with_noun("customer", "customers")
       Console.print("{customers} on {campaign.servers.size.with_noun("server", "servers")}")
       0

@@ -30,6 +30,16 @@ test "run prints the timeline and the summary" with scenarios {
   })
 }
 
+test "the seed chooses the faults, and --no-faults turns them off" with scenarios {
+  with_tool(() => {
+    faults = `"faults": {"delayed_message_percent": 50}, "servers"`
+    write_file("c.json", small_json_with([(`"servers"`, faults)]))
+    expect run_command("run c.json --seed 7") == run_command("run c.json --seed 7")
+    expect run_command("run c.json --seed 7") != run_command("run c.json --seed 8")
+    expect run_command("run c.json --no-faults") == run_command("run small.json")
+  })
+}
+
 table Setback    | from: Str                  | to: Str                  | explanation: Str {
   short_window   | "22:00-04:00"              | "22:00-23:00"            | "Acme  ash (7.0)  no window has the 3h"
   no_spare       | `"cedar", "capacity": 100` | `"cedar", "capacity": 5` | "there's no room on 8.0"

@@ -1,8 +1,11 @@
 // Runs the controller and the servers against each other, on one simulated clock.
+import random
 import ./calendar { Minute }
 import ./campaign { Campaign, ServerId }
 import ./controller { Controller }
+import ./faults { Faults }
 import ./host { Host, Input, Job }
+import ./network { Network }
 import ./protocol { Message }
 import ./timeline { Entry }
 
@@ -18,19 +21,27 @@ pub type Simulation {
   pub readonly now: Minute,
   pub readonly controller: Controller,
   pub readonly hosts: SideTable<ServerId, Host>,
+  pub readonly network: Network,
   pub readonly timeline: List<Entry> = [],
   pending: Heap<Pending> = Heap(),
   scheduled: Int = 0,
 }
 
-pub fn Simulation.new(campaign: Campaign) -> Simulation {
+pub fn Simulation.new(campaign: Campaign, faults: Faults, seed: Int) -> Simulation {
   var hosts = SideTable<ServerId, Host>.new()
   for id: ServerId, _ in campaign.servers { hosts.push(Host(campaign, id)) }
-  Simulation { campaign, now: campaign.start, controller: Controller(campaign), hosts }
+  Simulation {
+    campaign,
+    now: campaign.start,
+    controller: Controller(campaign),
+    hosts,
+    network: Network(faults, random.stream(seed, 0)),
+  }
 }
 
-pub fn run(campaign: Campaign) -> Simulation {
-  var simulation = Simulation(campaign)
+// The same arguments always give the same run.
+pub fn run(campaign: Campaign, faults: Faults = Faults {}, seed: Int = 1) -> Simulation {
+  var simulation = Simulation(campaign, faults, seed)
   while simulation.step() {}
   simulation
 }
@@ -58,7 +69,9 @@ fn Simulation.schedule(edit self, at: Minute, occurrence: Occurrence) {
   @pending.push(Pending { at, order: @scheduled, occurrence }, is_sooner)
 }
 
-fn Simulation.send(edit self, message: Message) { @schedule(@now, :delivery(message)) }
+fn Simulation.send(edit self, message: Message) {
+  for delay in @network.transmit() { @schedule(@now + delay, :delivery(message)) }
+}
 
 fn Simulation.perform(edit self, occurrence: Occurrence) {
   match occurrence {

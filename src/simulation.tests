@@ -23,3 +23,19 @@ test "a window that fits exactly is used, and one that's a minute short isn't" {
   expect versions_visited(simulation, "Acme").is_empty()
   expect simulation.now == simulation.campaign.end
 }
+
+test "a campaign finishes on a bad network" (seed: u8) {
+  faults = Faults {
+    lost_message_percent: 20,
+    repeated_message_percent: 20,
+    delayed_message_percent: 20,
+  }
+
+  simulation = run(small([("2027-03-31", "2027-12-31")]), faults, seed)
+  expect simulation.controller.is_done(simulation.campaign)
+  expect versions_visited(simulation, "Acme") == ["8.0", "9.0"]
+}
+
+test "nothing happens on a dead network" {
+  expect run(small(), Faults { lost_message_percent: 100 }).timeline.is_empty()
+}

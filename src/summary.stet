@@ -53,9 +53,14 @@ fn work_done(simulation: Simulation) -> Text {
   canceled = timeline.count(entry => entry.event is :move_canceled(_))
   reinstalled = timeline.count(entry => entry.event is :reinstalled(_))
   failed = timeline.count(entry => entry.event is :reinstall_failed(_, _))
+  traffic = simulation.network.traffic
   section("Work", [
     ["moves", "{arrived} arrived, {retreated} retreated, {canceled} canceled"],
     ["reinstalls", "{reinstalled} done, {failed} failed"],
+    [
+      "messages",
+      "{traffic.sent} sent, {traffic.lost} lost, {traffic.delayed} delayed, {traffic.repeated} repeated",
+    ],
   ])
 }
 
