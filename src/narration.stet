@@ -3,7 +3,7 @@ import time
 import ./calendar { Minute, day, hour }
 import ./campaign { Campaign }
 import ./campaign_file { weekday_names }
-import ./protocol { Failure, Move, Reinstall }
+import ./protocol { Failure, Move, Node, Reinstall }
 import ./timeline { Entry, Event }
 
 pub fn date_of(minute: Minute) -> time.Date { time.Date.from_day_number(minute.floor_div(day)) }
@@ -82,6 +82,15 @@ fn describe(campaign: Campaign, entry: Entry) -> Text {
       (server, version) = reinstall_names(campaign, order)
       "{server} is left blank, without {version}: {cause(failure)}"
     }
+    :crashed(node) => "{node_name(campaign, node)} crashes"
+    :restarted(node) => "{node_name(campaign, node)} restarts"
+  }
+}
+
+fn node_name(campaign: Campaign, node: Node) -> Str {
+  match node {
+    :controller => "the controller"
+    :server(id) => campaign.servers[id].name
   }
 }
 

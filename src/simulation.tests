@@ -1,3 +1,4 @@
+import ./campaign { CustomerId }
 import ./fixtures { customer_id, small }
 
 fn versions_visited(simulation: Simulation, name: Str) -> List<Text> {
@@ -38,4 +39,26 @@ test "a campaign finishes on a bad network" (seed: u8) {
 
 test "nothing happens on a dead network" {
   expect run(small(), Faults { lost_message_percent: 100 }).timeline.is_empty()
+}
+
+test "a campaign finishes despite failed conversions and crashes" (seed: u8) {
+  faults = Faults {
+    failed_move_percent: 30,
+    failed_reinstall_percent: 30,
+    max_overrun_percent: 100,
+    hours_between_crashes: 12,
+  }
+
+  simulation = run(small([("2027-03-31", "2028-12-31")]), faults, seed)
+  expect simulation.controller.is_done(simulation.campaign)
+  expect versions_visited(simulation, "Acme") == ["8.0", "9.0"]
+  expect simulation.timeline.any(entry => entry.event is :crashed(:controller))
+}
+
+test "when every conversion fails, every customer stays at home" {
+  simulation = run(small(), Faults { failed_move_percent: 100 })
+  expect simulation.timeline.any(entry => entry.event is :returned(_))
+  for id: CustomerId, customer in simulation.campaign.customers {
+    expect simulation.hosts[customer.first_home].stay(id) == :living
+  }
 }

@@ -1,13 +1,20 @@
 // How the campaign stood when it ended. This asks the servers, and not the controller, which may
 // not have heard the latest news.
 import unicode
-import ./calendar { Calendar, week }
+import ./calendar { Calendar, Minute, week }
 import ./campaign { CustomerId, ServerId, VersionId }
 import ./narration { duration, timestamp }
+import ./protocol { Move }
 import ./simulation { Simulation }
 
 pub fn summarize(simulation: Simulation) -> Text {
-  [outcome(simulation), pools(simulation), work_done(simulation), left_behind(simulation)]
+  [
+    outcome(simulation),
+    pools(simulation),
+    work_done(simulation),
+    overruns(simulation),
+    left_behind(simulation),
+  ]
     .filter(section => not section.is_empty())
     .join("\n")
 }
@@ -53,15 +60,34 @@ fn work_done(simulation: Simulation) -> Text {
   canceled = timeline.count(entry => entry.event is :move_canceled(_))
   reinstalled = timeline.count(entry => entry.event is :reinstalled(_))
   failed = timeline.count(entry => entry.event is :reinstall_failed(_, _))
+  crashes = timeline.count(entry => entry.event is :crashed(_))
   traffic = simulation.network.traffic
   section("Work", [
     ["moves", "{arrived} arrived, {retreated} retreated, {canceled} canceled"],
     ["reinstalls", "{reinstalled} done, {failed} failed"],
+    ["crashes", "{crashes}"],
     [
       "messages",
       "{traffic.sent} sent, {traffic.lost} lost, {traffic.delayed} delayed, {traffic.repeated} repeated",
     ],
   ])
+}
+
+// Lists the times that faults kept a customer offline after its window had closed.
+fn overruns(simulation: Simulation) -> Text {
+  campaign = simulation.campaign
+  var window_ends = Map<Move, Minute>(), back_online = Map<Move, Minute>()
+  for entry in simulation.timeline {
+    if entry.event is :move_started(move, _, window_end) { window_ends[move] = window_end }
+    if entry.event is :arrived(move) | :returned(move) { back_online[move] = entry.at }
+  }
+
+  section("Offline past the end of a window", window_ends.filter_map((move, window_end) => {
+    excess = (back_online.get(move) else simulation.now) - window_end
+    if excess <= 0 { return none }
+    name = campaign.customers[move.customer].name
+    [name, "{duration(excess)} past {timestamp(campaign, window_end)}"]
+  }))
 }
 
 fn left_behind(simulation: Simulation) -> Text {

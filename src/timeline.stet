@@ -1,7 +1,7 @@
 // The things that happen in a campaign, as the nodes report them. No node reads these.
 import ./calendar { Minute }
 import ./campaign { VersionId }
-import ./protocol { Failure, Move, Reinstall }
+import ./protocol { Failure, Move, Node, Reinstall }
 
 pub type Event =
   | move_started(Move, from_version: VersionId, window_end: Minute)
@@ -13,5 +13,7 @@ pub type Event =
   | reinstall_started(Reinstall)
   | reinstalled(Reinstall)
   | reinstall_failed(Reinstall, Failure)
+  | crashed(Node)
+  | restarted(Node)
 
 pub data Entry { at: Minute, event: Event }

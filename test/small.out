@@ -28,4 +28,5 @@ Pools:
 Work:
   moves       6 arrived, 0 retreated, 0 canceled
   reinstalls  4 done, 0 failed
+  crashes     0
   messages    304 sent, 0 lost, 0 delayed, 0 repeated
