@@ -1,11 +1,13 @@
 // The command line.
 import cli
 import io
+import json
 import system
 import ./campaign { Campaign }
 import ./campaign_file { InvalidCampaign }
 import ./faults { Faults }
 import ./narration
+import ./sample
 import ./simulation
 import ./summary
 
@@ -15,6 +17,7 @@ data Options { command: Command }
 type Command =
   | run(file: cli.FileOrDash, Run)  // simulate a campaign, and print its timeline
   | check(file: cli.FileOrDash)     // check a campaign file for mistakes
+  | sample(Sample)                  // print a made-up campaign file
 
 data Run {
   seed: Int = 1,    // choose other random faults
@@ -22,7 +25,14 @@ data Run {
   summary: Bool,    // leave out the timeline
 }
 
+data Sample {
+  customers: u16 = 300,  // how many customers to make up
+  spares: u16 = 3,       // how many servers start empty
+  seed: Int = 1,         // make up a different campaign
+}
+
 Run is cli.Cli
+Sample is cli.Cli
 Options is cli.Cli { command as "COMMAND" }
 
 const unfinished: u8 = 1
@@ -47,6 +57,11 @@ fn run(file: cli.FileOrDash, options: Run) -> u8 {
 fn perform(command: Command) -> u8 {
   match command {
     :run(file, options) => run(file, options)
+    :sample(options) => {
+      file = sample.make(options.customers, options.spares, options.seed)
+      Console.print(json.pretty(json.encode(file)))
+      0
+    }
     :check(file) => {
       (campaign, _) = load(file)
       customers = campaign.customers.size.with_noun("customer", "customers")

@@ -40,6 +40,13 @@ test "the seed chooses the faults, and --no-faults turns them off" with scenario
   })
 }
 
+test "a sample can be piped into a run" with scenarios {
+  with_tool(() => {
+    file = run_command("sample --customers 20").stdout
+    expect run_command("run - --summary", input: file).exit_code == 0
+  })
+}
+
 table Setback    | from: Str                  | to: Str                  | explanation: Str {
   short_window   | "22:00-04:00"              | "22:00-23:00"            | "Acme  ash (7.0)  no window has the 3h"
   no_spare       | `"cedar", "capacity": 100` | `"cedar", "capacity": 5` | "there's no room on 8.0"
