@@ -47,18 +47,23 @@ test "a sample can be piped into a run" with scenarios {
   })
 }
 
-table Setback    | from: Str                  | to: Str                  | explanation: Str {
-  short_window   | "22:00-04:00"              | "22:00-23:00"            | "Acme  ash (7.0)  no window has the 3h"
-  no_spare       | `"cedar", "capacity": 100` | `"cedar", "capacity": 5` | "there's no room on 8.0"
-  short_campaign | "2027-03-31"               | "2027-03-12"             | "cedar (8.0)  time ran out before its next move"
+fn expect_unfinished(changes: [(Str, Str)], explanation: Str) {
+  write_file("c.json", small_json_with(changes))
+  result = run_command("run c.json --summary")
+  expect result.exit_code == 1 and result.stdout.contains(explanation)
 }
 
 test "an unfinished campaign exits with 1, and says what each customer waits for" with scenarios {
-  setback = each(Setback.all)
   with_tool(() => {
-    write_file("c.json", small_json_with([(setback.from, setback.to)]))
-    result = run_command("run c.json --summary")
-    expect result.exit_code == 1 and result.stdout.contains(setback.explanation)
+    expect_unfinished([("22:00-04:00", "22:00-23:00")], "Acme  ash (7.0)  no window has the 3h")
+    expect_unfinished(
+      [("2027-03-31", "2027-03-12")],
+      "cedar (8.0)  time ran out before its next move",
+    )
+    expect_unfinished(
+      [(`"cedar", "capacity": 100`, `"cedar", "capacity": 5`), (`"size": 60`, `"size": 61`)],
+      "there's no room on 8.0",
+    )
   })
 }
 

@@ -1,8 +1,9 @@
 // Decides who should move where in the coming week, and which empty servers to reinstall for them.
 //
 // Empty machines are what a campaign runs short of, so room goes first to the customers of the
-// servers that are closest to empty. A bad plan can slow a campaign down, but it can't break a
-// rule, since the servers check every order.
+// servers that are closest to empty. If that leaves someone without room, servers are drained into
+// the gaps on others. A bad plan can slow a campaign down, but it can't break a rule, since the
+// servers check every order.
 import ./calendar { Minute, week }
 import ./campaign { Campaign, CustomerId, ServerId, VersionId }
 import ./fleet { Fleet }
@@ -37,7 +38,8 @@ pub fn plan(campaign: Campaign, fleet: Fleet, now: Minute) -> Plan {
   var groups = find_groups(campaign, fleet, now)
   groups.sort_by(group => (group.is_blocked, group.load))
 
-  trips = book_upgrades(campaign, edit slots, edit groups)
+  var trips = book_upgrades(campaign, edit slots, edit groups)
+  trips.append(book_drains(campaign, edit slots, groups))
   if fleet.has_everyone_arrived(campaign) {
     for edit slot in slots.items {
       if slot.role is :spare { slot.version = campaign.target() }
@@ -111,6 +113,42 @@ fn book_upgrades(campaign: Campaign, edit slots: Slots, edit groups: List<Group>
     })
   }
 
+  trips
+}
+
+// Drains enough servers to make room for the travelers that are still waiting for an upgrade. A
+// move that gains no version costs its customer an outage, so none is booked for any other reason.
+fn book_drains(campaign: Campaign, edit slots: Slots, groups: [Group]) -> List<Trip> {
+  waiting = groups
+    .flat_map(group => group.travelers.filter(traveler => traveler.version != campaign.target()))
+    .map(traveler => traveler.size)
+  smallest = waiting.min() else return []
+
+  var trips = List<Trip>(), shortfall = waiting.sum()
+  for group in groups {
+    if shortfall <= 0 { break }
+    capacity = campaign.servers[group.server].capacity
+    if group.is_blocked or slots[group.server].role is :receiving or capacity < smallest {
+      continue
+    }
+
+    trips.append(drain(campaign, edit slots, group) else continue)
+    shortfall -= capacity
+  }
+
+  trips
+}
+
+// Books all of the group's travelers onto other servers, or none of them.
+fn drain(campaign: Campaign, edit slots: Slots, group: Group) -> List<Trip>? {
+  var trial = copy slots, trips = List<Trip>()
+  trial[group.server].role = :draining
+  for traveler in group.travelers {
+    stop = campaign.next_stop(traveler.version)
+    trips.push(try book(campaign, edit trial, traveler, traveler.version, stop))
+  }
+
+  slots = trial
   trips
 }
 

@@ -37,3 +37,18 @@ test "the spares get the last version once every customer has it" {
     small([(`"version": "7.0"},`, `"version": "9.0"},`), (`"version": "7.1"`, `"version": "9.0"`)])
   expect describe(campaign) == ["cedar gets 9.0"]
 }
+
+const no_spare: (Str, Str) = (`"cedar", "capacity": 100`, `"cedar", "capacity": 1`)
+
+test "with no spare, a server is drained into another, but never back to an older version" {
+  expect describe(small([no_spare]), days: 15) == ["Acme to birch at 478"]
+}
+
+test "a server is drained only if all of its customers can leave" {
+  changes = [no_spare, (`"version": "7.1"`, `"version": "7.0"`)]
+  expect describe(small(changes), days: 15) == ["Bakery to ash at 374", "Tax Office to ash at 361"]
+
+  // Tax Office is frozen at first, so ash has to be the one.
+  expect describe(small(changes)) == ["Acme to birch at 142"]
+  expect describe(small(changes + [("\"size\": 60", "\"size\": 61")]), days: 15).is_empty()
+}
