@@ -5,16 +5,14 @@ import ./calendar { Calendar, Freeze, Minute, Window, day, hour }
 import ./campaign { Amount, Campaign, Customer, Machine, ServerId, Version, VersionId }
 import ./faults { Faults }
 
-type Name = Text where is_name(it), "can't be blank or hold control characters"
-
-pub data VersionEntry { name: Name, required: Bool = false }
-pub data ServerEntry { name: Name, capacity: Amount, version: Name }
+pub data VersionEntry { name: Text, required: Bool = false }
+pub data ServerEntry { name: Text, capacity: Amount, version: Text }
 pub data FreezeEntry { from: time.Date, to: time.Date } where from <= to, "ends before it begins"
 
 pub data CustomerEntry {
-  name: Name,
+  name: Text,
   size: Amount,
-  server: Name,
+  server: Text,
   move_minutes: Amount,
   retreat_minutes: Amount,
   windows: List<Text>,
@@ -82,9 +80,13 @@ pub fn CampaignFile.to_campaign(self) -> Campaign {
   campaign
 }
 
-fn places_by_name(kind: Str, names: [Name]) -> Map<Text, Int> {
+fn places_by_name(kind: Str, names: [Text]) -> Map<Text, Int> {
   var places = Map<Text, Int>()
   for place, name in names {
+    if not is_name(name) {
+      fail invalid("a {kind}'s name can't be blank or hold control characters")
+    }
+
     if places.has(name) { fail invalid("two {kind}s are named {name}") }
     places[name] = place
   }
