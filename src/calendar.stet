@@ -87,6 +87,13 @@ pub fn Calendar.fits(self, start: Minute, length: Size) -> Bool {
 
 // Returns the first time from `earliest` to `latest` at which `length` minutes of work fit.
 pub fn Calendar.next_start(self, earliest: Minute, latest: Minute, length: Size) -> Minute? {
+  // Every week has the same windows, so a longer search only helps to get past freezes.
+  unfrozen = Calendar { windows: @windows }
+  first = try unfrozen.search(earliest, min(latest, earliest + week), length)
+  @search(first, latest, length)
+}
+
+fn Calendar.search(self, earliest: Minute, latest: Minute, length: Size) -> Minute? {
   var start = earliest
   while start <= latest {
     closed = @closes_at(start, start + length)

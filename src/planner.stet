@@ -15,13 +15,16 @@ pub data Plan { trips: List<Trip>, reinstalls: List<(ServerId, VersionId)> }
 // A customer that could start to move within a week.
 data Traveler { id: CustomerId, size: Int, version: VersionId, start: Minute }
 
-// The customers of one server that aren't already moving. It's blocked if one of them isn't a
-// traveler, and then it can't be emptied this week.
+// How soon all of a server's customers could move, if they had room. `not_in_time` means that one
+// of them can't move before the campaign ends.
+type Outlook = this_week | later | not_in_time
+
+// The customers of one server that aren't already moving.
 data Group {
   server: ServerId,
   travelers: List<Traveler> = [],
   load: Int = 0,
-  is_blocked: Bool = false,
+  outlook: Outlook = :this_week,
 }
 
 // A spare is empty, and may be given any version.
@@ -36,9 +39,10 @@ type Slots = SideTable<ServerId, Slot>
 pub fn plan(campaign: Campaign, fleet: Fleet, now: Minute) -> Plan {
   var slots = find_slots(campaign, fleet)
   var groups = find_groups(campaign, fleet, now)
-  groups.sort_by(group => (group.is_blocked, group.load))
+  groups.sort_by(group => (Int(group.outlook), group.load))
 
-  var trips = book_upgrades(campaign, edit slots, edit groups)
+  var trips = book_whole_server(campaign, fleet, edit slots, edit groups)
+  trips.append(book_upgrades(campaign, edit slots, edit groups))
   trips.append(book_drains(campaign, edit slots, groups))
   if fleet.has_everyone_arrived(campaign) {
     for edit slot in slots.items {
@@ -83,22 +87,62 @@ fn find_groups(campaign: Campaign, fleet: Fleet, now: Minute) -> List<Group> {
     edit group = groups[view.home]
     group.load += customer.size
     earliest = max(now, view.rests_until)
-    latest = min(earliest + week, campaign.end - customer.minutes_needed())
-    if customer.calendar.next_start(earliest, latest, customer.minutes_needed()) is some(start) {
-      group.travelers.push(Traveler {
-        id,
-        size: customer.size,
-        version: fleet.version_of(id),
-        start,
-      })
-    } else {
-      group.is_blocked = true
+    length = customer.minutes_needed()
+    match customer.calendar.next_start(earliest, campaign.end - length, length) {
+      some(start) if start <= earliest + week => {
+        group.travelers.push(Traveler {
+          id,
+          size: customer.size,
+          version: fleet.version_of(id),
+          start,
+        })
+      }
+      some(_) => if group.outlook is :this_week { group.outlook = :later }
+      none => group.outlook = :not_in_time
     }
   }
 
   // Large customers are the hardest to fit, so they choose first.
   for edit group in groups.items { group.travelers.sort_by(traveler => -traveler.size) }
   take groups.items
+}
+
+// Sets room aside on one server for everyone on another, and closes that one to arrivals. This
+// means that there's always another empty machine to come. Without it, the last spare could be
+// filled from several servers without emptying any, and leave the free room in gaps that are all
+// too small to use.
+fn book_whole_server(
+  campaign: Campaign,
+  fleet: Fleet,
+  edit slots: Slots,
+  edit groups: List<Group>,
+) -> List<Trip> {
+  loads = fleet.loads(campaign)
+  moves = fleet.customers.items.filter_map(view => view.move)
+  for edit group in groups {
+    from = group.server
+    version = fleet.servers[from].version else continue
+    if loads[from] == 0 or version == campaign.target() or group.outlook is :not_in_time {
+      continue
+    }
+
+    // A customer that's on its way to some other server may yet come back, so it needs room too.
+    leaving = moves.filter(move => move.from == from)
+    stop = campaign.next_stop(version)
+    to = set_aside(campaign, edit slots, stop, stop, server => {
+      loads[from] - leaving.sum(move => if move.to == server {
+        Int(campaign.customers[move.customer].size)
+      } else {
+        0
+      })
+    }) else continue
+
+    slots[from].role = :draining
+    travelers = replace(edit group.travelers, [])
+    return travelers.map(traveler => Trip { customer: traveler.id, to, start: traveler.start })
+  }
+
+  []
 }
 
 // Books as many travelers as fit onto their next version, and removes those from their groups.
@@ -128,7 +172,9 @@ fn book_drains(campaign: Campaign, edit slots: Slots, groups: [Group]) -> List<T
   for group in groups {
     if shortfall <= 0 { break }
     capacity = campaign.servers[group.server].capacity
-    if group.is_blocked or slots[group.server].role is :receiving or capacity < smallest {
+    if group.outlook is not :this_week
+        or slots[group.server].role is :receiving
+        or capacity < smallest {
       continue
     }
 
@@ -152,8 +198,6 @@ fn drain(campaign: Campaign, edit slots: Slots, group: Group) -> List<Trip>? {
   trips
 }
 
-// Sets room aside on the fullest server that runs a version from `oldest` to `newest`. As a last
-// resort, it gives a spare the newest of those.
 fn book(
   campaign: Campaign,
   edit slots: Slots,
@@ -161,10 +205,23 @@ fn book(
   oldest: VersionId,
   newest: VersionId,
 ) -> Trip? {
+  to = try set_aside(campaign, edit slots, oldest, newest, _ => traveler.size)
+  Trip { customer: traveler.id, to, start: traveler.start }
+}
+
+// Sets room aside on the fullest server that runs a version from `oldest` to `newest`. As a last
+// resort, it gives a spare the newest of those.
+fn set_aside(
+  campaign: Campaign,
+  edit slots: Slots,
+  oldest: VersionId,
+  newest: VersionId,
+  room_needed: fn(ServerId) -> Int,
+) -> ServerId? {
   var best: (ServerId, (Bool, Bool, Int))? = none
   for id: ServerId, _ in campaign.servers {
     slot = slots[id]
-    if slot.free < traveler.size or slot.role is :draining { continue }
+    if slot.role is :draining or slot.free < room_needed(id) { continue }
     needs_reinstall = not slot.runs_one_of(oldest, newest)
     if needs_reinstall and slot.role is not :spare { continue }
     cost = (slot.role is :spare, needs_reinstall, slot.free)
@@ -174,9 +231,9 @@ fn book(
   (to, _) = try best
   edit slot = slots[to]
   if not slot.runs_one_of(oldest, newest) { slot.version = newest }
-  slot.free -= traveler.size
+  slot.free -= room_needed(to)
   slot.role = :receiving
-  Trip { customer: traveler.id, to, start: traveler.start }
+  to
 }
 
 fn Slot.runs_one_of(self, oldest: VersionId, newest: VersionId) -> Bool {
