@@ -17,4 +17,4 @@
    that might return.
 4. A server is reinstalled only when no customer lives there or might return there.
 5. No customer is lost, or online on two servers at once.
-6. A customer is blamed for tying up a machine only if its freeze is what keeps it there.
+6. A customer is blamed for tying up a machine only if its freeze cost it a chance to move.

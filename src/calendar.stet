@@ -87,10 +87,20 @@ pub fn Calendar.fits(self, start: Minute, length: Size) -> Bool {
 
 // Returns the first time from `earliest` to `latest` at which `length` minutes of work fit.
 pub fn Calendar.next_start(self, earliest: Minute, latest: Minute, length: Size) -> Minute? {
-  // Every week has the same windows, so a longer search only helps to get past freezes.
-  unfrozen = Calendar { windows: @windows }
-  first = try unfrozen.search(earliest, min(latest, earliest + week), length)
-  @search(first, latest, length)
+  @search(try @next_start_ignoring_freezes(earliest, length), latest, length)
+}
+
+// Every week has the same windows, so this returns none only if the work never fits.
+pub fn Calendar.next_start_ignoring_freezes(self, earliest: Minute, length: Size) -> Minute? {
+  Calendar { windows: @windows }.search(earliest, earliest + week, length)
+}
+
+// Returns the freeze that takes away the next chance to do the work. If several do, it's the one
+// that ends last.
+pub fn Calendar.blocking_freeze(self, now: Minute, length: Size) -> Freeze? {
+  start = try @next_start_ignoring_freezes(now, length)
+  overlapping = @freezes.filter(freeze => freeze.start < start + length and start < freeze.end)
+  overlapping.max_by(freeze => freeze.end)
 }
 
 fn Calendar.search(self, earliest: Minute, latest: Minute, length: Size) -> Minute? {

@@ -30,6 +30,7 @@ pub data Campaign {
   servers: List<Machine>,
   customers: List<Customer>,
   reinstall_minutes: Amount,
+  nearly_empty_percent: Percent,
 } where start < end and versions.size > 0
 
 pub fn Customer.minutes_needed(self) -> Size { @move_minutes + @retreat_minutes }

@@ -2,7 +2,7 @@
 import json { Json }
 import time
 import ./calendar { Calendar, Freeze, Minute, Window, day, hour }
-import ./campaign { Amount, Campaign, Customer, Machine, ServerId, Version, VersionId }
+import ./campaign { Amount, Campaign, Customer, Machine, Percent, ServerId, Version, VersionId }
 import ./faults { Faults }
 
 pub data VersionEntry { name: Text, required: Bool = false }
@@ -23,6 +23,7 @@ pub data CampaignFile {
   first_day: time.Date,
   last_day: time.Date,
   reinstall_minutes: Amount = 120,
+  nearly_empty_percent: Percent = 25,
   versions: List<VersionEntry>,
   servers: List<ServerEntry>,
   customers: List<CustomerEntry>,
@@ -61,6 +62,7 @@ pub fn CampaignFile.to_campaign(self) -> Campaign {
     servers: [],
     customers: [],
     reinstall_minutes: @reinstall_minutes,
+    nearly_empty_percent: @nearly_empty_percent,
   }
 
   for entry in @servers {

@@ -4,22 +4,26 @@
 import ./calendar { Minute, day, hour }
 import ./campaign { Campaign }
 import ./fleet { Fleet, ServerView }
+import ./holdups { Holdup, Holdups }
 import ./planner { Trip }
 import ./protocol { Message, Move, Reinstall, Verdict, retry_minutes }
 
 // A customer that had to retreat is left in peace for this long.
 const rest_minutes = 12 * hour
 
+pub data Turn { messages: List<Message> = [], new_holdups: List<Holdup> = [] }
+
 // All of this survives a crash.
 pub type Controller {
   pub readonly fleet: Fleet,
+  pub readonly holdups: Holdups,
   orders_given: Int = 0,
   next_plan: Minute,
   next_retry: Minute? = none,
 }
 
 pub fn Controller.new(campaign: Campaign) -> Controller {
-  Controller { fleet: Fleet(campaign), next_plan: campaign.start }
+  Controller { fleet: Fleet(campaign), holdups: Holdups(campaign.start), next_plan: campaign.start }
 }
 
 pub fn Controller.next_wake(self) -> Minute { min(@next_plan, @next_retry else @next_plan) }
@@ -29,17 +33,20 @@ pub fn Controller.is_done(self, campaign: Campaign) -> Bool {
     and @fleet.has_everyone_arrived(campaign)
 }
 
-// Returns the messages to send.
-pub fn Controller.wake(edit self, campaign: Campaign, now: Minute) -> List<Message> {
-  var messages = List<Message>()
+pub fn Controller.wake(edit self, campaign: Campaign, now: Minute) -> Turn {
+  var turn = Turn {}
   if @next_retry is some(due) and due <= now {
-    messages = @open_orders()
+    turn.messages = @open_orders()
     @next_retry = none
   }
 
-  if @next_plan <= now { messages.append(@follow_plan(campaign, now)) }
-  if @next_retry is none and not messages.is_empty() { @next_retry = now + retry_minutes }
-  messages
+  if @next_plan <= now {
+    turn.messages.append(@follow_plan(campaign, now))
+    turn.new_holdups = @holdups.update(campaign, @fleet, now)
+  }
+
+  if @next_retry is none and not turn.messages.is_empty() { @next_retry = now + retry_minutes }
+  turn
 }
 
 fn Controller.open_orders(self) -> List<Message> {

@@ -1,18 +1,22 @@
 // Puts the timeline into words, one line for each event.
 import time
-import ./calendar { Minute, day, hour }
+import ./calendar { Freeze, Minute, day, hour }
 import ./campaign { Campaign }
 import ./campaign_file { weekday_names }
 import ./protocol { Failure, Move, Node, Reinstall }
 import ./timeline { Entry, Event }
 
-pub fn date_of(minute: Minute) -> time.Date { time.Date.from_day_number(minute.floor_div(day)) }
+fn date_of(minute: Minute) -> time.Date { time.Date.from_day_number(minute.floor_div(day)) }
 
 // The campaign's last moment is written as 24:00 on its last day.
 pub fn timestamp(campaign: Campaign, at: Minute) -> Text {
   date = date_of(min(at, campaign.end - 1))
   minutes = at - Int(date.day_number()) * day
   "{weekday_names[date.weekday() - 1]} {date} {(minutes / hour).zero_pad(2)}:{(minutes % hour).zero_pad(2)}"
+}
+
+pub fn freeze_dates(freeze: Freeze) -> Text {
+  "{date_of(freeze.start)} to {date_of(freeze.end - 1)}"
 }
 
 pub fn duration(minutes: Int) -> Text {
@@ -81,6 +85,11 @@ fn describe(campaign: Campaign, entry: Entry) -> Text {
     :reinstall_failed(order, failure) => {
       (server, version) = reinstall_names(campaign, order)
       "{server} is left blank, without {version}: {cause(failure)}"
+    }
+    :tied_up(holdup) => {
+      customer = campaign.customers[holdup.customer].name
+      server = campaign.servers[holdup.server].name
+      "{server} is nearly empty, but {customer} is frozen from {freeze_dates(holdup.freeze)}"
     }
     :crashed(node) => "{node_name(campaign, node)} crashes"
     :restarted(node) => "{node_name(campaign, node)} restarts"

@@ -67,7 +67,9 @@ pub fn Simulation.step(edit self) -> Bool {
   if @pending.peek()?.at == @now and @pending.pop(is_sooner) is some(due) {
     @perform(due.occurrence)
   } else {
-    for message in @controller.wake(@campaign, @now) { @send(message) }
+    turn = @controller.wake(@campaign, @now)
+    for holdup in turn.new_holdups { @record(:tied_up(holdup)) }
+    for message in turn.messages { @send(message) }
   }
 
   true

@@ -1,9 +1,9 @@
 // How the campaign stood when it ended. This asks the servers, and not the controller, which may
 // not have heard the latest news.
 import unicode
-import ./calendar { Calendar, Minute, week }
+import ./calendar { Minute }
 import ./campaign { CustomerId, ServerId, VersionId }
-import ./narration { duration, timestamp }
+import ./narration { duration, freeze_dates, timestamp }
 import ./protocol { Move }
 import ./simulation { Simulation }
 
@@ -14,6 +14,7 @@ pub fn summarize(simulation: Simulation) -> Text {
     work_done(simulation),
     overruns(simulation),
     left_behind(simulation),
+    tied_up_machines(simulation),
   ]
     .filter(section => not section.is_empty())
     .join("\n")
@@ -111,9 +112,13 @@ fn left_behind(simulation: Simulation) -> Text {
 fn obstacle(simulation: Simulation, id: CustomerId, stop: VersionId) -> Text {
   campaign = simulation.campaign
   customer = campaign.customers[id]
-  unfrozen = Calendar { windows: customer.calendar.windows }
-  if unfrozen.next_start(simulation.now, simulation.now + week, customer.minutes_needed()) is none {
-    return "no window has the {duration(customer.minutes_needed())} that its move and retreat need"
+  length = customer.minutes_needed()
+  if customer.calendar.next_start_ignoring_freezes(simulation.now, length) is none {
+    return "no window has the {duration(length)} that its move and retreat need"
+  }
+
+  if customer.calendar.blocking_freeze(simulation.now, length) is some(freeze) {
+    return "it's frozen from {freeze_dates(freeze)}"
   }
 
   has_room = simulation.hosts.items.any(host => {
@@ -126,4 +131,26 @@ fn obstacle(simulation: Simulation, id: CustomerId, stop: VersionId) -> Text {
   } else {
     "there's no room on {campaign.versions[stop].name}"
   }
+}
+
+// The longest holdup comes first.
+fn tied_up_machines(simulation: Simulation) -> Text {
+  campaign = simulation.campaign
+  holdups =
+    simulation.controller.holdups.tallies.entry_list().sorted_by(each => -each.value.minutes)
+  if holdups.is_empty() { return "No freeze tied up a nearly empty machine.\n" }
+
+  var rows: List<List<Text>> = [["customer", "freeze", "server", "down to", "tied up for"]]
+  for MapEntry { key: holdup, value: tally } in holdups {
+    machine = campaign.servers[holdup.server]
+    rows.push([
+      campaign.customers[holdup.customer].name,
+      freeze_dates(holdup.freeze),
+      machine.name,
+      "{tally.lowest_load} of {machine.capacity}",
+      duration(tally.minutes),
+    ])
+  }
+
+  section("Freezes that tied up nearly empty machines", rows)
 }

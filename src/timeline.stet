@@ -1,6 +1,7 @@
 // The things that happen in a campaign, as the nodes report them. No node reads these.
 import ./calendar { Minute }
 import ./campaign { VersionId }
+import ./holdups { Holdup }
 import ./protocol { Failure, Move, Node, Reinstall }
 
 pub type Event =
@@ -13,6 +14,7 @@ pub type Event =
   | reinstall_started(Reinstall)
   | reinstalled(Reinstall)
   | reinstall_failed(Reinstall, Failure)
+  | tied_up(Holdup)
   | crashed(Node)
   | restarted(Node)
 

@@ -2,6 +2,7 @@ Mon 2027-03-01 00:00  cedar is empty, and starts to install 8.0
 Mon 2027-03-01 02:00  cedar joins the 8.0 pool
 Mon 2027-03-01 14:00  Bakery leaves birch (7.1) for cedar (8.0), with 2h of its window left
 Mon 2027-03-01 15:00  Bakery is online on cedar (8.0)
+Mon 2027-03-01 15:01  birch is nearly empty, but Tax Office is frozen from 2027-03-01 to 2027-03-15
 Sat 2027-03-06 22:00  Acme leaves ash (7.0) for cedar (8.0), with 6h of its window left
 Sun 2027-03-07 00:00  Acme is online on cedar (8.0)
 Sun 2027-03-07 00:00  ash is empty, and starts to install 9.0
@@ -30,3 +31,7 @@ Work:
   reinstalls  4 done, 0 failed
   crashes     0
   messages    304 sent, 0 lost, 0 delayed, 0 repeated
+
+Freezes that tied up nearly empty machines:
+  customer    freeze                    server  down to    tied up for
+  Tax Office  2027-03-01 to 2027-03-15  birch   10 of 100  14d 8h 59m

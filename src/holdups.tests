@@ -1,0 +1,48 @@
+import ./calendar { day, hour }
+import ./fixtures { small }
+import ./simulation { run }
+
+// Returns each holdup's customer, server, lowest load and whole hours.
+fn holdups_with(changes: [(Str, Str)]) -> List<(Text, Text, Int, Int)> {
+  campaign = small(changes)
+  run(campaign).controller.holdups.tallies.map((holdup, tally) => {
+    customer = campaign.customers[holdup.customer].name
+    (customer, campaign.servers[holdup.server].name, tally.lowest_load, tally.minutes / hour)
+  })
+}
+
+// Bakery leaves birch at 15:00 on the first day, and the controller notices a minute later.
+const until_the_16th = (15 * day - 15 * hour - 1) / hour
+
+test "a holdup runs from when the server is nearly empty until the freeze ends" {
+  expect holdups_with([]) == [("Tax Office", "birch", 10, until_the_16th)]
+}
+
+test "the campaign says how empty is nearly empty" {
+  percent = each(9, 10, 40)
+  found = holdups_with([(`"versions"`, "\"nearly_empty_percent\": {percent}, \"versions\"")])
+  expect found.map(holdup => holdup.3) == match percent {
+    9 => List<Int>()
+    10 => [until_the_16th]
+    else => [15 * 24]
+  }
+}
+
+test "a freeze isn't blamed if the customer couldn't have moved anyway" {
+  expect holdups_with([("daily 01:00-03:00", "daily 01:00-01:30")]).is_empty()
+  expect holdups_with([("daily 01:00-03:00", "Sun 01:00-03:00"), ("03-15", "03-06")]).is_empty()
+}
+
+test "a freeze that only covers the customer's window is blamed while it waits for that" {
+  changes = [
+    ("daily 01:00-03:00", "Sun 01:00-03:00"),
+    (`"from": "2027-03-01"`, `"from": "2027-03-07"`),
+    ("03-15", "03-07"),
+  ]
+  expect holdups_with(changes).map(holdup => holdup.0) == ["Tax Office"]
+}
+
+test "a server that already has the last version isn't tied up" {
+  changes = [(`"version": "7.1"`, `"version": "9.0"`), (`"size": 30`, `"size": 1`)]
+  expect holdups_with(changes).is_empty()
+}
