@@ -35,10 +35,17 @@ pub data Campaign {
 
 pub fn Customer.minutes_needed(self) -> Size { @move_minutes + @retreat_minutes }
 
+pub fn Campaign.customer(self, id: CustomerId) -> read Customer { @customers[id] }
+
 pub fn Campaign.target(self) -> VersionId { VersionId.at(@versions, @versions.size - 1) }
 
 // A customer may stay on its version or go forward, but not past a required one.
 pub fn Campaign.allows_step(self, from: VersionId, to: VersionId) -> Bool {
+  claim result
+    == (from <= to and not any version in 0..@versions.size {
+      Int(from) < version < Int(to) and @versions[version].is_required
+    })
+
   from <= to and every between in Int(from) + 1..Int(to) { not @versions[between].is_required }
 }
 

@@ -1,7 +1,7 @@
 // The rules that each server follows. A server doesn't trust the controller's picture of the
 // world, which may be out of date, and so checks every order against its own state and the clock.
 import ./calendar { Minute }
-import ./campaign { Amount, Campaign, CustomerId, ServerId, VersionId }
+import ./campaign { Amount, Campaign, Customer, CustomerId, ServerId, VersionId }
 import ./protocol { Failure, Message, Move, Reinstall, Verdict, retry_minutes }
 import ./timeline { Event }
 
@@ -84,8 +84,34 @@ pub fn Host.recovery(self) -> List<Input> {
   })
 }
 
+pub spec fn leaves_time_to_retreat(customer: Customer, now: Minute, deadline: Minute) -> Bool {
+  now + customer.move_minutes <= deadline
+    and customer.calendar.permits_all(now, deadline + customer.retreat_minutes)
+}
+
 pub fn Host.handle(edit self, campaign: Campaign, now: Minute, input: Input) -> Reaction {
   require input is not :message(message) or message.recipient() == :server(@id)
+
+  // A customer goes offline only for a move that fits its window and skips no required version.
+  claim every id: CustomerId {
+    if (old self).stay(id) == :living and @stay(id) != :living {
+      @stay(id) is some(:away(move, deadline))
+        and leaves_time_to_retreat(campaign.customer(id), now, deadline)
+        and @system is :running(version)
+        and campaign.allows_step(version, move.version)
+    }
+  }
+
+  // Room is counted at the customer's real size.
+  claim every id, room in @rooms {
+    room.size
+      == if (old @rooms).get(id) is some(before) { before.size } else { campaign.customer(id).size }
+  }
+
+  // The software is only touched while the server holds no room for anybody.
+  claim if @system != old @system or result.job is some(:install(_)) {
+    (old @rooms).is_empty() and @rooms.is_empty()
+  }
 
   match input {
     :message(message) => @receive(campaign, now, message)
