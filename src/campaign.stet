@@ -39,12 +39,19 @@ pub fn Campaign.customer(self, id: CustomerId) -> read Customer { @customers[id]
 
 pub fn Campaign.target(self) -> VersionId { VersionId.at(@versions, @versions.size - 1) }
 
+pub spec fn Campaign.first_home(self, id: CustomerId) -> ServerId? {
+  (try @customers.get(Int(id))).first_home
+}
+
 // A customer may stay on its version or go forward, but not past a required one.
+pub spec fn Campaign.skips_nothing(self, from: VersionId, to: VersionId) -> Bool {
+  from <= to and every version in 0..@versions.size {
+    if @versions[version].is_required { not Int(from) < version < Int(to) }
+  }
+}
+
 pub fn Campaign.allows_step(self, from: VersionId, to: VersionId) -> Bool {
-  claim result
-    == (from <= to and not any version in 0..@versions.size {
-      Int(from) < version < Int(to) and @versions[version].is_required
-    })
+  claim result == @skips_nothing(from, to)
 
   from <= to and every between in Int(from) + 1..Int(to) { not @versions[between].is_required }
 }

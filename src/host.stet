@@ -2,6 +2,9 @@
 // world, which may be out of date, and so checks every order against its own state and the clock.
 import ./calendar { Minute }
 import ./campaign { Amount, Campaign, Customer, CustomerId, ServerId, VersionId }
+import ./host_spec {
+  changes_no_move, changes_only, is_honest, is_legal_change, is_on_course, leaves_time_to_retreat,
+}
 import ./protocol { Failure, Message, Move, Reinstall, Verdict, retry_minutes }
 import ./timeline { Event }
 
@@ -22,6 +25,32 @@ pub type System = running(VersionId) | installing(Reinstall) | blank
 pub type Job = transfer(Move) | retreat(Move) | install(Reinstall)
 
 pub type Input = message(Message) | job_done(Job) | job_failed(Job, Failure) | alarm(Move)
+
+pub fn Input.is_for(self, id: ServerId) -> Bool {
+  match self {
+    :message(message) => message.recipient() == :server(id)
+    :job_done(job) | :job_failed(job, _) => match job {
+      :transfer(move) => move.to == id
+      :retreat(move) => move.from == id
+      :install(order) => order.server == id
+    }
+    :alarm(move) => move.to == id or move.from == id
+  }
+}
+
+// Returns none if the input is about a reinstall.
+pub fn Input.move(self) -> Move? {
+  match self {
+    :message(:reserve(move) | :reserved(move) | :transfer(move, _) | :cancel(move)) => move
+    :message(:verdict(move, _) | :settled(move, _)) | :alarm(move) => move
+    :job_done(job) | :job_failed(job, _) => if job is :transfer(move) | :retreat(move) {
+      move
+    } else {
+      none
+    }
+    :message(:reinstall(_) | :reinstall_ended(_, _)) => none
+  }
+}
 
 pub data Reaction {
   send: Message? = none,
@@ -45,9 +74,28 @@ pub type Host {
   claim @system is :running(_) or @rooms.is_empty()
 
 pub fn Host.new(campaign: Campaign, id: ServerId) -> Host {
+  claim result.id == id and result.verdicts.is_empty()
+  claim every customer: CustomerId {
+    if campaign.first_home(customer) == id {
+      result.rooms.get(customer) is some(room)
+        and room.stay is :living
+        and room.size == campaign.customers[customer].size
+    } else {
+      not result.rooms.has(customer)
+    }
+  }
+
   machine = campaign.servers[id]
   var rooms = Map<CustomerId, Room>()
   for customer_id: CustomerId, customer in campaign.customers {
+    invariant every other: CustomerId {
+      if Int(other) < customer_id and campaign.first_home(other) == id {
+        rooms.get(other) == Room { size: campaign.customers[other].size, stay: :living }
+      } else {
+        not rooms.has(other)
+      }
+    }
+
     if customer.first_home == id {
       rooms[customer_id] = Room { size: customer.size, stay: :living }
     }
@@ -84,13 +132,8 @@ pub fn Host.recovery(self) -> List<Input> {
   })
 }
 
-pub spec fn leaves_time_to_retreat(customer: Customer, now: Minute, deadline: Minute) -> Bool {
-  now + customer.move_minutes <= deadline
-    and customer.calendar.permits_all(now, deadline + customer.retreat_minutes)
-}
-
 pub fn Host.handle(edit self, campaign: Campaign, now: Minute, input: Input) -> Reaction {
-  require input is not :message(message) or message.recipient() == :server(@id)
+  require input.is_for(@id)
 
   // A customer goes offline only for a move that fits its window and skips no required version.
   claim every id: CustomerId {
@@ -98,7 +141,7 @@ pub fn Host.handle(edit self, campaign: Campaign, now: Minute, input: Input) -> 
       @stay(id) is some(:away(move, deadline))
         and leaves_time_to_retreat(campaign.customer(id), now, deadline)
         and @system is :running(version)
-        and campaign.allows_step(version, move.version)
+        and campaign.skips_nothing(version, move.version)
     }
   }
 
@@ -111,6 +154,20 @@ pub fn Host.handle(edit self, campaign: Campaign, now: Minute, input: Input) -> 
   // The software is only touched while the server holds no room for anybody.
   claim if @system != old @system or result.job is some(:install(_)) {
     (old @rooms).is_empty() and @rooms.is_empty()
+  }
+
+  // What the other servers rely on, as src/handover.stet shows.
+  claim @id == old @id
+  claim if input.move() is some(move) {
+    changes_only(move, old self, self)
+      and is_legal_change(move, input, old self, self)
+      and is_honest(move, self, result.send)
+  } else {
+    changes_no_move(old self, self) and result.send is none | some(:reinstall_ended(_, _))
+  }
+
+  claim every id: CustomerId {
+    if is_on_course(campaign, old self, id) { is_on_course(campaign, self, id) }
   }
 
   match input {

@@ -1,0 +1,83 @@
+// The terms in which a server's claims are written.
+import ./calendar { Minute }
+import ./campaign { Campaign, Customer, CustomerId }
+import ./host { Host, Input }
+import ./protocol { Message, Move }
+
+pub spec fn leaves_time_to_retreat(customer: Customer, now: Minute, deadline: Minute) -> Bool {
+  now + customer.move_minutes <= deadline
+    and customer.calendar.permits_all(now, deadline + customer.retreat_minutes)
+}
+
+// A customer's move takes it to the version that it names, and skips no required one on the way.
+pub spec fn is_on_course(campaign: Campaign, host: Host, customer: CustomerId) -> Bool {
+  match host.stay(customer) {
+    some(:expected(move) | :arriving(move)) => host.system == :running(move.version)
+    some(:away(move, _)) =>
+      host.system is :running(version) and campaign.skips_nothing(version, move.version)
+    some(:living | :returning(_, _)) | none => true
+  }
+}
+
+pub spec fn changes_no_move(before: Host, after: Host) -> Bool {
+  identical(
+    (after.rooms, after.answered, after.verdicts),
+    (before.rooms, before.answered, before.verdicts),
+  )
+}
+
+pub spec fn changes_only(move: Move, before: Host, after: Host) -> Bool {
+  (every customer: CustomerId {
+    customer == move.customer or after.rooms.get(customer) == before.rooms.get(customer)
+  })
+    and (every other: Move {
+      other == move or after.verdicts.get(other) == before.verdicts.get(other)
+    })
+    and (every other: Move {
+      if before.answered.has(other) { after.answered.has(other) }
+    })
+}
+
+// The protocol as a state machine: each way that one input may change a customer's stay.
+pub spec fn is_legal_change(move: Move, input: Input, before: Host, after: Host) -> Bool {
+  was = before.stay(move.customer)
+  now = after.stay(move.customer)
+  verdict = after.verdicts.get(move)
+  if verdict != before.verdicts.get(move) {
+    return move.to == after.id and match verdict {
+      some(:arrived) => was == :arriving(move) and now == :living
+      some(:failed(:refused)) if now == was =>
+        before.verdicts.get(move) is none and was != :expected(move) and was != :arriving(move)
+      some(:failed(_)) => (was == :expected(move) or was == :arriving(move)) and now is none
+      none => false
+    }
+  }
+
+  now == was or match (was, now) {
+    (none, some(:expected(next))) => next == move and move.to == after.id and verdict is none
+    (some(:expected(last)), some(:arriving(next))) =>
+      last == move and next == move and input is :message(:transfer(_, _))
+    (some(:living), some(:away(next, _))) => next == move
+      and move.from == after.id
+      and not before.answered.has(move)
+      and after.answered.has(move)
+    (some(:away(last, _)), none) => last == move and input is :message(:verdict(_, :arrived))
+    (some(:away(last, _)), some(:returning(_, _))) =>
+      last == move and input is :message(:verdict(_, :failed(_)))
+    (some(:returning(_, _)), some(:living)) => true
+    // This can't come up, since a customer is only arriving until there's a verdict.
+    (some(:arriving(last)), _) => last == move and verdict is not none
+    else => false
+  }
+}
+
+// A server only reports a verdict that it has recorded, or asks for a transfer that it's awaiting.
+pub spec fn is_honest(move: Move, host: Host, message: Message?) -> Bool {
+  match message {
+    some(:verdict(about, verdict)) =>
+      about == move and move.to == host.id and host.verdicts.get(move) == verdict
+    some(:transfer(about, deadline)) =>
+      about == move and host.stay(move.customer) == :away(move, deadline)
+    else => true
+  }
+}
