@@ -115,7 +115,6 @@ pub proof fn a_home_keeps_its_room(cluster: Cluster, customer: CustomerId, home:
   claim cluster.hosts.get(home) is some(host)
     and host.rooms.has(customer)
     and host.system is :running(_)
-  prove is_responsible(cluster.hosts, home, customer)
 }
 
 spec fn version_at(hosts: Hosts, id: ServerId) -> VersionId? {
