@@ -56,6 +56,7 @@ fn expect_unfinished(changes: [(Str, Str)], explanation: Str) {
 test "an unfinished campaign exits with 1, and says what each customer waits for" with scenarios {
   with_tool(() => {
     expect_unfinished([("2027-03-15", "9999-12-31")], "it's frozen from 2027-03-01 to 9999-12-31")
+    expect_unfinished([("2027-03-15", "2027-03-31")], "it's frozen from 2027-03-01 to 2027-03-31")
     expect_unfinished([("22:00-04:00", "22:00-23:00")], "Acme  ash (7.0)  no window has the 3h")
     expect_unfinished(
       [("2027-03-31", "2027-03-12")],
