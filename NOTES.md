@@ -18,3 +18,22 @@
 4. A server is reinstalled only when no customer lives there or might return there.
 5. No customer is lost, or online on two servers at once.
 6. A customer is blamed for tying up a machine only if its freeze cost it a chance to move.
+
+## Other rules
+- An upgrade goes straight to the next required version, or to the last one.
+- Room goes first to the customers of the emptiest servers that could be emptied within a week.
+- Room is always kept for all the customers of one server, if they fit anywhere, so that the last
+  spare isn't used up without freeing another.
+- While someone is waiting for room, a customer may be moved to its own version or an optional
+  newer one, to empty its server. That move needs a window like any other.
+- A customer may make several moves in one window.
+- A move and its retreat also have to fit before the campaign ends.
+- A transfer is given up when only the time to retreat is left in the window.
+- A retreat never fails. A crash makes it start again.
+- After a retreat, a customer isn't moved for 12 hours.
+- A failed reinstall leaves a machine blank until it's reinstalled again.
+- An empty server is only reinstalled when somebody needs it. Once every customer has the last
+  version, the rest get it too, and then the campaign is finished.
+- A freeze ties up a machine if the machine is nearly empty, isn't on the last version, and holds a
+  customer whose next usable window the freeze takes away. That counts until the freeze ends or the
+  machine fills up again.

@@ -23,3 +23,20 @@ expect_text err 'no such file or folder'
 
 expect_exit 0 "$PROGRAM" --help
 expect_text out usage
+
+# A thousand customers finish, with the sample's faults and one spare.
+"$PROGRAM" sample --customers 1000 --spares 1 > large.json
+expect_exit 0 "$PROGRAM" check large.json
+expect_text out '1,000 customers'
+expect_exit 0 "$PROGRAM" run large.json
+grep -qE '^  9\.0 +[0-9]+ +1000 ' out
+expect_text out 'retreats from'
+expect_text out 'is left blank'
+expect_text out 'gets a late confirmation'
+expect_text out 'crashes'
+expect_text out 'Freezes that tied up nearly empty machines'
+
+# On a dead network, nobody is taken offline.
+sed 's/"lost_message_percent": 2/"lost_message_percent": 100/' large.json > dead.json
+expect_exit 1 "$PROGRAM" run dead.json --summary
+expect_text out '0 arrived, 0 retreated, 0 canceled'
