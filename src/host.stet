@@ -75,6 +75,8 @@ pub type Host {
 
 pub fn Host.new(campaign: Campaign, id: ServerId) -> Host {
   claim result.id == id and result.verdicts.is_empty()
+  claim result.capacity == campaign.servers[id].capacity
+  claim result.system == :running(campaign.servers[id].first_version)
   claim every customer: CustomerId {
     if campaign.first_home(customer) == id {
       result.rooms.get(customer) is some(room)
@@ -145,7 +147,8 @@ pub fn Host.handle(edit self, campaign: Campaign, now: Minute, input: Input) -> 
     }
   }
 
-  // Room is counted at the customer's real size.
+  // Room is counted at the customer's real size, against a capacity that doesn't change.
+  claim @capacity == old @capacity
   claim every id, room in @rooms {
     room.size
       == if (old @rooms).get(id) is some(before) { before.size } else { campaign.customer(id).size }
