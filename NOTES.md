@@ -8,6 +8,9 @@
   rather than risk running the customer in two places. The report lists every such overrun.
 - **How empty is "nearly empty"?** A quarter of the capacity or less, unless the campaign says
   otherwise.
+- **Does a freeze cost a chance if it only makes a move later in the same window?** Not unless it
+  puts the move off by a day or more. Without that limit, a customer whose window never closes
+  could never be blamed.
 
 ## Rules that must always hold
 1. A customer is taken offline only if its estimated move and its retreat both fit, back to back,
@@ -37,3 +40,5 @@
 - A freeze ties up a machine if the machine is nearly empty, isn't on the last version, and holds a
   customer whose next usable window the freeze takes away. That counts until the freeze ends or the
   machine fills up again.
+- A window is usable if the move and its retreat fit in it before the campaign ends.
+- If several freezes cover the start of that window, the one that ends last is blamed.

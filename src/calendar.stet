@@ -95,10 +95,17 @@ pub fn Calendar.next_start_ignoring_freezes(self, earliest: Minute, length: Size
   Calendar { windows: @windows }.search(earliest, earliest + week, length)
 }
 
-// Returns the freeze that takes away the next chance to do the work. If several do, it's the one
-// that ends last.
-pub fn Calendar.blocking_freeze(self, now: Minute, length: Size) -> Freeze? {
+// Returns the freeze that takes away the next chance to do the work by `end`. If several are in the
+// way, it's the one that ends last.
+//
+// A chance isn't lost if the work can start later in the same window. Since a window may never
+// close, that has to be less than a day later.
+pub fn Calendar.blocking_freeze(self, now: Minute, end: Minute, length: Size) -> Freeze? {
   start = try @next_start_ignoring_freezes(now, length)
+  if start + length > end { return none }
+  last_start = @windows_close_at(start, min(end, start + day - 1 + length)) - length
+  if @search(now, last_start, length) is not none { return none }
+
   overlapping = @freezes.filter(freeze => freeze.start < start + length and start < freeze.end)
   overlapping.max_by(freeze => freeze.end)
 }

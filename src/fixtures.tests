@@ -5,8 +5,10 @@ import ./campaign_file
 pub const small_json: [u8] = embed "../examples/small.json"
 
 // Returns the text of examples/small.json, with each pair's first text replaced by its second.
-pub fn small_json_with(changes: [(Str, Str)]) -> List<u8> {
-  var source = copy small_json
+pub fn small_json_with(changes: [(Str, Str)]) -> List<u8> { with_changes(small_json, changes) }
+
+fn with_changes(original: [u8], changes: [(Str, Str)]) -> List<u8> {
+  var source = copy original
   for (from, to) in changes {
     if not source.contains(from) { panic("the example doesn't contain {from}") }
     source = source.replace(from, to)
@@ -17,6 +19,19 @@ pub fn small_json_with(changes: [(Str, Str)]) -> List<u8> {
 
 pub fn small(changes: [(Str, Str)] = []) -> Campaign {
   campaign_file.parse(small_json_with(changes)).0
+}
+
+const lone_json: [u8] = embed "../test/lone.json"
+
+// One customer has a server to itself, and there's an empty one on the last version. Each freeze is
+// a first and a last day in March 2027. The Saturdays are the 6th, 13th, 20th and 27th.
+pub fn lone(freezes: [(Int, Int)], changes: [(Str, Str)] = []) -> Campaign {
+  entries = freezes.map(((from, to)) => {
+    "\{\"from\": \"2027-03-{from.zero_pad(2)}\", \"to\": \"2027-03-{to.zero_pad(2)}\"}"
+  })
+
+  source = with_changes(lone_json, changes).replace("[]", "[{entries.join(", ")}]")
+  campaign_file.parse(source).0
 }
 
 pub fn version_id(campaign: Campaign, name: Str) -> VersionId {

@@ -52,5 +52,5 @@ fn Holdups.freeze_holding(self, campaign: Campaign, id: CustomerId, now: Minute)
   }
 
   customer = campaign.customers[id]
-  customer.calendar.blocking_freeze(now, customer.minutes_needed())
+  customer.calendar.blocking_freeze(now, campaign.end, customer.minutes_needed())
 }

@@ -1,5 +1,7 @@
 import ./calendar { day, hour }
-import ./fixtures { small }
+import ./campaign { Campaign }
+import ./fixtures { lone, small }
+import ./narration { duration, freeze_dates }
 import ./simulation { run }
 
 // Returns each holdup's customer, server, lowest load and whole hours.
@@ -45,4 +47,43 @@ test "a freeze that only covers the customer's window is blamed while it waits f
 test "a server that already has the last version isn't tied up" {
   changes = [(`"version": "7.1"`, `"version": "9.0"`), (`"size": 30`, `"size": 1`)]
   expect holdups_with(changes).is_empty()
+}
+
+fn blamed(campaign: Campaign) -> List<Text> {
+  run(campaign).controller.holdups.tallies
+    .map((holdup, tally) => { "{freeze_dates(holdup.freeze)}: {duration(tally.minutes)}" })
+}
+
+test "a freeze isn't blamed for a window that comes after the campaign" {
+  expect blamed(lone([(6, 31)], [("03-31", "03-05")])).is_empty()
+  expect blamed(lone([(1, 31)], [("03-31", "03-05")])).is_empty()
+
+  // On the last day, the move and its retreat have until midnight.
+  expect blamed(lone([(6, 31)], [("03-31", "03-06"), ("22:00", "22:31")])).is_empty()
+  expect blamed(lone([(6, 31)], [("03-31", "03-06"), ("22:00", "22:30")]))
+    == ["2027-03-06 to 2027-03-31: 6d"]
+}
+
+test "a freeze isn't blamed if the customer can move later in the same window" {
+  expect blamed(lone([(6, 6)])).is_empty()
+  expect blamed(lone([(7, 7)])).is_empty()
+  expect blamed(lone([(6, 6)], [("22:00-06:00", `22:00-24:00", "Sun 00:00-06:00`)])).is_empty()
+  expect blamed(lone([(6, 6)], [("06:00", "01:30")])).is_empty()
+}
+
+test "it is if the rest of the window is too short, or comes after the campaign" {
+  change = each(("06:00", "01:29"), ("03-31", "03-06"))
+  expect blamed(lone([(6, 6)], [change])) == ["2027-03-06 to 2027-03-06: 6d"]
+}
+
+test "two freezes that take a window between them are blamed in turn" {
+  expect blamed(lone([(6, 6), (7, 7)]))
+    == ["2027-03-06 to 2027-03-06: 6d", "2027-03-07 to 2027-03-07: 1d"]
+}
+
+test "in a long window, a freeze is blamed if it puts the move off by a day" {
+  expect blamed(lone([(1, 1)], [("Sat 22:00-06:00", "daily 00:00-24:00")]))
+    == ["2027-03-01 to 2027-03-01: 1d"]
+  expect blamed(lone([(1, 1)], [("Sat 22:00-06:00", `Mon 00:01-24:00", "Tue 00:00-24:00`)]))
+    .is_empty()
 }

@@ -1,5 +1,5 @@
 import ./faults { Faults }
-import ./fixtures { small }
+import ./fixtures { lone, small }
 import ./simulation { run }
 
 test "slow transfers alone never keep a customer offline past its window" (seed: u8) {
@@ -12,4 +12,9 @@ test "a late verdict does, and that's reported" {
   faults = Faults { delayed_message_percent: 100, max_delay_minutes: 1, max_overrun_percent: 100 }
   report = overruns(run(small([("22:00-04:00", "22:00-01:03")]), faults))
   expect report.contains("Acme") and report.contains("1m past Sun 2027-03-14 01:03")
+}
+
+test "a freeze that begins after the campaign isn't why a customer is left behind" {
+  expect left_behind(run(lone([(6, 31)], [("03-31", "03-05")])))
+    == "Not on 2:\n  Solo  a (1)  time ran out before its next move\n"
 }
