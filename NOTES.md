@@ -11,6 +11,9 @@
 - **Does a freeze cost a chance if it only makes a move later in the same window?** Not unless it
   puts the move off by a day or more. Without that limit, a customer whose window never closes
   could never be blamed.
+- **Did a frozen customer have somewhere to go, if the room then went to someone else?** Yes. Room
+  is judged while the customer waits for the window, since the planner passes over a frozen
+  customer. Nobody works out who would have got the room without the freeze.
 
 ## Rules that must always hold
 1. A customer is taken offline only if its estimated move and its retreat both fit, back to back,
@@ -40,5 +43,8 @@
 - A freeze ties up a machine if the machine is nearly empty, isn't on the last version, and holds a
   customer whose next usable window the freeze takes away. That counts until the freeze ends or the
   machine fills up again.
-- A window is usable if the move and its retreat fit in it before the campaign ends.
+- A window is usable if the move and its retreat fit in it before the campaign ends, and after the
+  customer has rested and has somewhere to go.
+- A customer has somewhere to go if another server has room for it, and either is in use on a
+  version that it may move to, or is empty. An empty one may have to be reinstalled first.
 - If several freezes cover the start of that window, the one that ends last is blamed.

@@ -95,13 +95,20 @@ pub fn Calendar.next_start_ignoring_freezes(self, earliest: Minute, length: Size
   Calendar { windows: @windows }.search(earliest, earliest + week, length)
 }
 
-// Returns the freeze that takes away the next chance to do the work by `end`. If several are in the
-// way, it's the one that ends last.
+// Returns the freeze that takes away the next chance to do the work between `ready` and `end`. If
+// several are in the way, it's the one that ends last. `ready` is only an estimate, so none is
+// blamed if the calendar has time for the work between `now` and then.
 //
 // A chance isn't lost if the work can start later in the same window. Since a window may never
 // close, that has to be less than a day later.
-pub fn Calendar.blocking_freeze(self, now: Minute, end: Minute, length: Size) -> Freeze? {
-  start = try @next_start_ignoring_freezes(now, length)
+pub fn Calendar.blocking_freeze(
+  self,
+  now: Minute,
+  ready: Minute,
+  end: Minute,
+  length: Size,
+) -> Freeze? {
+  start = try @next_start_ignoring_freezes(max(now, ready), length)
   if start + length > end { return none }
   last_start = @windows_close_at(start, min(end, start + day - 1 + length)) - length
   if @search(now, last_start, length) is not none { return none }

@@ -6,7 +6,7 @@ import ./campaign { Campaign }
 import ./fleet { Fleet, ServerView }
 import ./holdups { Holdup, Holdups }
 import ./planner { Trip }
-import ./protocol { Message, Move, Reinstall, Verdict, retry_minutes }
+import ./protocol { Message, Move, Reinstall, Verdict, reaction_minutes, retry_minutes }
 
 // A customer that had to retreat is left in peace for this long.
 const rest_minutes = 12 * hour
@@ -109,8 +109,7 @@ pub fn Controller.receive(edit self, now: Minute, message: Message) {
     }
   }
 
-  // Waiting a minute lets one plan answer all the news that comes in together.
-  @next_plan = min(@next_plan, now + 1)
+  @next_plan = min(@next_plan, now + reaction_minutes)
 }
 
 fn Controller.close_move(edit self, now: Minute, move: Move, verdict: Verdict) {

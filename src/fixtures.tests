@@ -30,7 +30,8 @@ pub fn lone(freezes: [(Int, Int)], changes: [(Str, Str)] = []) -> Campaign {
     "\{\"from\": \"2027-03-{from.zero_pad(2)}\", \"to\": \"2027-03-{to.zero_pad(2)}\"}"
   })
 
-  source = with_changes(lone_json, changes).replace("[]", "[{entries.join(", ")}]")
+  source =
+    with_changes(lone_json, changes).replace(`"freezes": []`, "\"freezes\": [{entries.join(", ")}]")
   campaign_file.parse(source).0
 }
 

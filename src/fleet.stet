@@ -15,6 +15,8 @@ pub data Fleet {
   customers: SideTable<CustomerId, CustomerView>,
 }
 
+pub type Loads = SideTable<ServerId, Int>
+
 pub fn Fleet.new(campaign: Campaign) -> Fleet {
   Fleet {
     servers: SideTable.filled_by(campaign.servers, machine => ServerView {
@@ -31,8 +33,8 @@ pub fn Fleet.version_of(self, customer: CustomerId) -> VersionId {
   @servers[@customers[customer].home].version else panic("a server with customers has a version")
 }
 
-pub fn Fleet.loads(self, campaign: Campaign) -> SideTable<ServerId, Int> {
-  var loads = SideTable<ServerId, Int>.filled(campaign.servers, 0)
+pub fn Fleet.loads(self, campaign: Campaign) -> Loads {
+  var loads = Loads.filled(campaign.servers, 0)
   for id: CustomerId, customer in campaign.customers {
     view = @customers[id]
     loads[view.home] += customer.size

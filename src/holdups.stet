@@ -1,7 +1,8 @@
 // Finds the customers whose freezes are tying up nearly empty machines, and counts for how long.
 import ./calendar { Freeze, Minute }
 import ./campaign { Campaign, CustomerId, ServerId }
-import ./fleet { Fleet }
+import ./fleet { Fleet, Loads }
+import ./protocol { reaction_minutes }
 
 pub data Holdup { customer: CustomerId, server: ServerId, freeze: Freeze }
 
@@ -26,7 +27,8 @@ pub fn Holdups.update(edit self, campaign: Campaign, fleet: Fleet, now: Minute) 
     view = fleet.customers[id]
     if view.move is not none or fleet.version_of(id) == campaign.target() { continue }
     if not is_nearly_empty(campaign, view.home, loads[view.home]) { continue }
-    freeze = @freeze_holding(campaign, id, now) else continue
+    freeze =
+      @ongoing_freeze(id, now) else costly_freeze(campaign, fleet, loads, id, now) else continue
     found.push(Holdup { customer: id, server: view.home, freeze })
   }
 
@@ -46,11 +48,43 @@ fn is_nearly_empty(campaign: Campaign, server: ServerId, load: Int) -> Bool {
 }
 
 // Once a freeze has cost a customer a window, it's to blame until it ends.
-fn Holdups.freeze_holding(self, campaign: Campaign, id: CustomerId, now: Minute) -> Freeze? {
-  if @current.first_where(each => each.customer == id and now < each.freeze.end) is some(holdup) {
-    return holdup.freeze
+fn Holdups.ongoing_freeze(self, id: CustomerId, now: Minute) -> Freeze? {
+  @current.first_where(each => each.customer == id and now < each.freeze.end)?.freeze
+}
+
+// Returns the freeze that takes away the customer's next chance to move.
+fn costly_freeze(
+  campaign: Campaign,
+  fleet: Fleet,
+  loads: Loads,
+  id: CustomerId,
+  now: Minute,
+) -> Freeze? {
+  customer = campaign.customers[id]
+  rested = max(now, fleet.customers[id].rests_until)
+  ready = now + try wait_for_room(campaign, fleet, loads, id)
+  customer.calendar.blocking_freeze(rested, ready, campaign.end, customer.minutes_needed())
+}
+
+// Returns how soon another server could take the customer, or none if it has nowhere to go.
+fn wait_for_room(campaign: Campaign, fleet: Fleet, loads: Loads, id: CustomerId) -> Int? {
+  version = fleet.version_of(id)
+  stop = campaign.next_stop(version)
+  var wait: Int? = none
+  for server: ServerId, machine in campaign.servers {
+    if server == fleet.customers[id].home { continue }
+    if loads[server] + campaign.customers[id].size > machine.capacity { continue }
+
+    // Taking up an empty server frees nothing, so that's only done for a full upgrade.
+    is_empty = loads[server] == 0
+    oldest = if is_empty { stop } else { version }
+    view = fleet.servers[server]
+    if view.reinstall is none and view.version is some(running) and oldest <= running <= stop {
+      return 0
+    }
+
+    if is_empty { wait = campaign.reinstall_minutes + reaction_minutes }
   }
 
-  customer = campaign.customers[id]
-  customer.calendar.blocking_freeze(now, campaign.end, customer.minutes_needed())
+  wait
 }

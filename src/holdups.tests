@@ -1,5 +1,6 @@
 import ./calendar { day, hour }
 import ./campaign { Campaign }
+import ./faults { Faults }
 import ./fixtures { lone, small }
 import ./narration { duration, freeze_dates }
 import ./simulation { run }
@@ -49,8 +50,8 @@ test "a server that already has the last version isn't tied up" {
   expect holdups_with(changes).is_empty()
 }
 
-fn blamed(campaign: Campaign) -> List<Text> {
-  run(campaign).controller.holdups.tallies
+fn blamed(campaign: Campaign, faults: Faults = Faults {}) -> List<Text> {
+  run(campaign, faults).controller.holdups.tallies
     .map((holdup, tally) => { "{freeze_dates(holdup.freeze)}: {duration(tally.minutes)}" })
 }
 
@@ -86,4 +87,40 @@ test "in a long window, a freeze is blamed if it puts the move off by a day" {
     == ["2027-03-01 to 2027-03-01: 1d"]
   expect blamed(lone([(1, 1)], [("Sat 22:00-06:00", `Mon 00:01-24:00", "Tue 00:00-24:00`)]))
     .is_empty()
+}
+
+test "a freeze isn't blamed if the customer has nowhere to go" {
+  expect blamed(lone([(1, 20)], [(`"b", "capacity": 100`, `"b", "capacity": 5`)])).is_empty()
+  expect blamed(lone([(1, 20)], [(`"b", "capacity": 100`, `"b", "capacity": 9`)])).is_empty()
+  expect blamed(lone([(1, 20)], [(`"b", "capacity": 100`, `"b", "capacity": 10`)]))
+    == ["2027-03-01 to 2027-03-20: 20d"]
+}
+
+test "room on a server that's in use counts only if the customer may take its version" {
+  neighbor = `{"name": "Other", "size": 50, "server": "b", `
+    + `"move_minutes": 1, "retreat_minutes": 1, "windows": []},`
+  version = each("0", "1", "1.5", "2", "3")
+  campaign = lone(
+    [(1, 20)],
+    [
+      (`{"name": "1"}`, `{"name": "0"}, {"name": "1"}, {"name": "1.5"}`),
+      (`{"name": "2"}`, `{"name": "2", "required": true}, {"name": "3"}`),
+      (`"version": "2"`, "\"version\": \"{version}\""),
+      (`"customers": [`, "\"customers\": [{neighbor}"),
+    ],
+  )
+
+  expect blamed(campaign).is_empty() == (version is "0" | "3")
+}
+
+// The spare is reinstalled by 02:00, and the controller could order a move a minute later.
+test "a freeze isn't blamed for a window that closes before a spare could be ready" {
+  spare = (`"version": "2"`, `"version": "1"`)
+  expect blamed(lone([(1, 1)], [spare, ("Sat 22:00-06:00", "daily 00:00-03:30")])).is_empty()
+  expect blamed(lone([(1, 1)], [spare, ("Sat 22:00-06:00", "daily 00:00-03:31")]))
+    == ["2027-03-01 to 2027-03-01: 1d"]
+}
+
+test "nor for one that the customer would spend resting after a retreat" {
+  expect blamed(lone([(7, 7)]), Faults { failed_move_percent: 100 }).is_empty()
 }
