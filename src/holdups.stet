@@ -8,17 +8,28 @@ pub data Holdup { customer: CustomerId, server: ServerId, freeze: Freeze }
 
 pub data Tally { minutes: Int = 0, lowest_load: Int }
 
+// `tallies` are counted as far as `checked_at`.
 pub type Holdups {
-  pub readonly tallies: Map<Holdup, Tally> = Map(),
+  tallies: Map<Holdup, Tally> = Map(),
   current: List<Holdup> = [],
   checked_at: Minute,
 }
 
 pub fn Holdups.new(start: Minute) -> Holdups { Holdups { checked_at: start } }
 
+// The controller may have been down since it last checked, and a freeze may have ended meanwhile.
+pub fn Holdups.tallies_at(self, now: Minute) -> Map<Holdup, Tally> {
+  var tallies = copy @tallies
+  for holdup in @current {
+    tallies[holdup].minutes += min(now, holdup.freeze.end) - @checked_at
+  }
+
+  tallies
+}
+
 // Returns the holdups that haven't been seen before.
 pub fn Holdups.update(edit self, campaign: Campaign, fleet: Fleet, now: Minute) -> List<Holdup> {
-  for holdup in @current { @tallies[holdup].minutes += now - @checked_at }
+  @tallies = @tallies_at(now)
   @checked_at = now
 
   loads = fleet.loads(campaign)

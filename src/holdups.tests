@@ -8,7 +8,7 @@ import ./simulation { run }
 // Returns each holdup's customer, server, lowest load and whole hours.
 fn holdups_with(changes: [(Str, Str)]) -> List<(Text, Text, Int, Int)> {
   campaign = small(changes)
-  run(campaign).controller.holdups.tallies.map((holdup, tally) => {
+  run(campaign).tallies().map((holdup, tally) => {
     customer = campaign.customers[holdup.customer].name
     (customer, campaign.servers[holdup.server].name, tally.lowest_load, tally.minutes / hour)
   })
@@ -51,8 +51,9 @@ test "a server that already has the last version isn't tied up" {
 }
 
 fn blamed(campaign: Campaign, faults: Faults = Faults {}) -> List<Text> {
-  run(campaign, faults).controller.holdups.tallies
-    .map((holdup, tally) => { "{freeze_dates(holdup.freeze)}: {duration(tally.minutes)}" })
+  run(campaign, faults)
+    .tallies()
+    .map((holdup, tally) => "{freeze_dates(holdup.freeze)}: {duration(tally.minutes)}")
 }
 
 test "a freeze isn't blamed for a window that comes after the campaign" {
@@ -123,4 +124,21 @@ test "a freeze isn't blamed for a window that closes before a spare could be rea
 
 test "nor for one that the customer would spend resting after a retreat" {
   expect blamed(lone([(7, 7)]), Faults { failed_move_percent: 100 }).is_empty()
+}
+
+// The controller crashes within two hours, and stays down for more than the month that's left.
+test "a holdup ends with its freeze or the campaign, even while the controller is down" {
+  faults = Faults { hours_between_crashes: 1, max_downtime_minutes: 1_000_000_000 }
+  expect blamed(lone([(1, 20)]), faults) == ["2027-03-01 to 2027-03-20: 20d"]
+  expect blamed(lone([(1, 20)], [("03-31", "03-10")]), faults) == ["2027-03-01 to 2027-03-20: 10d"]
+}
+
+test "a controller that comes back after a freeze doesn't count the days since it ended" {
+  campaign = lone([(1, 20)])
+  var holdups = Holdups(campaign.start)
+  for days in [0, 25] {
+    _ = holdups.update(campaign, Fleet(campaign), campaign.start + days * day)
+  }
+
+  expect holdups.tallies.values() == [Tally { minutes: 20 * day, lowest_load: 10 }]
 }

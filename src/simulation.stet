@@ -4,6 +4,7 @@ import ./calendar { Minute }
 import ./campaign { Campaign, Percent, ServerId }
 import ./controller { Controller }
 import ./faults { Faults, happens }
+import ./holdups { Holdup, Tally }
 import ./host { Host, Input, Job }
 import ./network { Network }
 import ./protocol { Message, Node }
@@ -74,6 +75,8 @@ pub fn Simulation.step(edit self) -> Bool {
 
   true
 }
+
+pub fn Simulation.tallies(self) -> Map<Holdup, Tally> { @controller.holdups.tallies_at(@now) }
 
 fn Simulation.schedule(edit self, at: Minute, occurrence: Occurrence) {
   @scheduled += 1

@@ -136,8 +136,7 @@ fn obstacle(simulation: Simulation, id: CustomerId, stop: VersionId) -> Text {
 // The longest holdup comes first.
 fn tied_up_machines(simulation: Simulation) -> Text {
   campaign = simulation.campaign
-  holdups =
-    simulation.controller.holdups.tallies.entry_list().sorted_by(each => -each.value.minutes)
+  holdups = simulation.tallies().entry_list().sorted_by(each => -each.value.minutes)
   if holdups.is_empty() { return "No freeze tied up a nearly empty machine.\n" }
 
   var rows: List<List<Text>> = [["customer", "freeze", "server", "down to", "tied up for"]]
