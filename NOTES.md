@@ -48,3 +48,5 @@
 - A customer has somewhere to go if another server has room for it, and either is in use on a
   version that it may move to, or is empty. An empty one may have to be reinstalled first.
 - If several freezes cover the start of that window, the one that ends last is blamed.
+- A freeze is given as the reason that a customer is left behind if it took away a usable window,
+  and left it no other before the campaign ended. Its machine needn't be nearly empty.

@@ -13,6 +13,8 @@ pub type Holdups {
   tallies: Map<Holdup, Tally> = Map(),
   current: List<Holdup> = [],
   checked_at: Minute,
+  // The latest freeze that cost each customer a chance, however full its server was.
+  last_losses: Map<CustomerId, Freeze> = Map(),
 }
 
 pub fn Holdups.new(start: Minute) -> Holdups { Holdups { checked_at: start } }
@@ -27,6 +29,19 @@ pub fn Holdups.tallies_at(self, now: Minute) -> Map<Holdup, Tally> {
   tallies
 }
 
+// Returns the freeze that cost the customer a chance to move, if the campaign had no other after
+// it.
+pub fn Holdups.stranding_freeze(self, campaign: Campaign, id: CustomerId) -> Freeze? {
+  freeze = try @last_losses.get(id)
+  customer = campaign.customers[id]
+  length = customer.minutes_needed()
+  if customer.calendar.next_start(freeze.end, campaign.end - length, length) is none {
+    freeze
+  } else {
+    none
+  }
+}
+
 // Returns the holdups that haven't been seen before.
 pub fn Holdups.update(edit self, campaign: Campaign, fleet: Fleet, now: Minute) -> List<Holdup> {
   @tallies = @tallies_at(now)
@@ -37,9 +52,11 @@ pub fn Holdups.update(edit self, campaign: Campaign, fleet: Fleet, now: Minute) 
   for id: CustomerId, _ in campaign.customers {
     view = fleet.customers[id]
     if view.move is not none or fleet.version_of(id) == campaign.target() { continue }
+    costly = costly_freeze(campaign, fleet, loads, id, now)
+    if costly is some(freeze) { @last_losses[id] = freeze }
+
     if not is_nearly_empty(campaign, view.home, loads[view.home]) { continue }
-    freeze =
-      @ongoing_freeze(id, now) else costly_freeze(campaign, fleet, loads, id, now) else continue
+    freeze = @ongoing_freeze(id, now) else costly else continue
     found.push(Holdup { customer: id, server: view.home, freeze })
   }
 
@@ -72,6 +89,8 @@ fn costly_freeze(
   now: Minute,
 ) -> Freeze? {
   customer = campaign.customers[id]
+  if customer.calendar.freezes.all(freeze => freeze.end <= now) { return none }
+
   rested = max(now, fleet.customers[id].rests_until)
   ready = now + try wait_for_room(campaign, fleet, loads, id)
   customer.calendar.blocking_freeze(rested, ready, campaign.end, customer.minutes_needed())

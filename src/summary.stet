@@ -117,9 +117,9 @@ fn obstacle(simulation: Simulation, id: CustomerId, stop: VersionId) -> Text {
     return "no window has the {duration(length)} that its move and retreat need"
   }
 
-  last_freeze =
-    customer.calendar.freezes.first_where(freeze => freeze.start < campaign.end <= freeze.end)
-  if last_freeze is some(freeze) { return "it's frozen from {freeze_dates(freeze)}" }
+  if simulation.controller.holdups.stranding_freeze(campaign, id) is some(freeze) {
+    return "it's frozen from {freeze_dates(freeze)}"
+  }
 
   has_room = simulation.hosts.items.any(host => {
     (host.version() == stop or host.rooms.is_empty())

@@ -1,3 +1,4 @@
+import ./campaign { Campaign }
 import ./faults { Faults }
 import ./fixtures { lone, small }
 import ./simulation { run }
@@ -14,7 +15,28 @@ test "a late verdict does, and that's reported" {
   expect report.contains("Acme") and report.contains("1m past Sun 2027-03-14 01:03")
 }
 
+fn reason(campaign: Campaign) -> Text {
+  left_behind(run(campaign)).strip_prefix("Not on 2:\n  Solo  a (1)  ")?.trim()
+    else panic("Solo is left on a")
+}
+
 test "a freeze that begins after the campaign isn't why a customer is left behind" {
-  expect left_behind(run(lone([(6, 31)], [("03-31", "03-05")])))
-    == "Not on 2:\n  Solo  a (1)  time ran out before its next move\n"
+  expect reason(lone([(6, 31)], [("03-31", "03-05")])) == "time ran out before its next move"
+}
+
+test "nor is one that covers no window, or that held a customer with nowhere to go" {
+  expect reason(lone([(1, 31)], [("03-31", "03-05")])) == "time ran out before its next move"
+  expect reason(lone([(1, 31)], [(`"b", "capacity": 100`, `"b", "capacity": 5`)]))
+    == "there's no room on 2"
+}
+
+test "one that takes the last window is, though it ends before the campaign does" {
+  size = each("10", "90")
+  expect reason(lone([(1, 28)], [(`"size": 10`, "\"size\": {size}")]))
+    == "it's frozen from 2027-03-01 to 2027-03-28"
+}
+
+test "a freeze is no longer the reason once the customer has had another chance" {
+  simulation = run(lone([(1, 20)]), Faults { failed_move_percent: 100 })
+  expect left_behind(simulation).ends_with("time ran out before its next move\n")
 }
