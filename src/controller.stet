@@ -59,7 +59,12 @@ fn Controller.follow_plan(edit self, campaign: Campaign, now: Minute) -> List<Me
   var messages = List<Message>()
   for (server, version) in plan.reinstalls {
     order = Reinstall { number: @next_number(), server, version }
-    @fleet.servers[server] = ServerView { version, reinstall: order }
+    @fleet.servers[server] = ServerView {
+      version,
+      reinstall: order,
+      due: now + campaign.reinstall_minutes,
+    }
+
     messages.push(:reinstall(order))
   }
 

@@ -4,8 +4,9 @@ import ./calendar { Minute }
 import ./campaign { Campaign, CustomerId, ServerId, VersionId }
 import ./protocol { Move, Reinstall }
 
-// While a server is being reinstalled, `version` is the one that it's being given.
-pub data ServerView { version: VersionId?, reinstall: Reinstall? = none }
+// While a server is being reinstalled, `version` is the one that it's being given, and `due` is
+// when that should be done.
+pub data ServerView { version: VersionId?, reinstall: Reinstall? = none, due: Minute? = none }
 
 // A customer that's moving takes up room both at `home` and at its destination.
 pub data CustomerView { home: ServerId, move: Move? = none, rests_until: Minute }

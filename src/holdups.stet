@@ -1,6 +1,6 @@
 // Finds the customers whose freezes are tying up nearly empty machines, and counts for how long.
-import ./calendar { Freeze, Minute }
-import ./campaign { Campaign, CustomerId, ServerId }
+import ./calendar { Freeze, Minute, day }
+import ./campaign { Campaign, Customer, CustomerId, ServerId }
 import ./fleet { Fleet, Loads }
 import ./protocol { reaction_minutes }
 
@@ -12,7 +12,7 @@ pub data Tally { minutes: Int = 0, lowest_load: Int }
 pub type Holdups {
   tallies: Map<Holdup, Tally> = Map(),
   current: List<Holdup> = [],
-  checked_at: Minute,
+  pub readonly checked_at: Minute,
   // The latest freeze that cost each customer a chance, however full its server was.
   last_losses: Map<CustomerId, Freeze> = Map(),
 }
@@ -92,29 +92,56 @@ fn costly_freeze(
   if customer.calendar.freezes.all(freeze => freeze.end <= now) { return none }
 
   rested = max(now, fleet.customers[id].rests_until)
-  ready = now + try wait_for_room(campaign, fleet, loads, id)
+  ready = try room_ready_at(campaign, fleet, loads, id, now)
   customer.calendar.blocking_freeze(rested, ready, campaign.end, customer.minutes_needed())
 }
 
 // Returns how soon another server could take the customer, or none if it has nowhere to go.
-fn wait_for_room(campaign: Campaign, fleet: Fleet, loads: Loads, id: CustomerId) -> Int? {
+fn room_ready_at(
+  campaign: Campaign,
+  fleet: Fleet,
+  loads: Loads,
+  id: CustomerId,
+  now: Minute,
+) -> Minute? {
+  customer = campaign.customers[id]
   version = fleet.version_of(id)
   stop = campaign.next_stop(version)
-  var wait: Int? = none
+  var soonest: Minute? = none
   for server: ServerId, machine in campaign.servers {
-    if server == fleet.customers[id].home { continue }
-    if loads[server] + campaign.customers[id].size > machine.capacity { continue }
-
-    // Taking up an empty server frees nothing, so that's only done for a full upgrade.
-    is_empty = loads[server] == 0
-    oldest = if is_empty { stop } else { version }
-    view = fleet.servers[server]
-    if view.reinstall is none and view.version is some(running) and oldest <= running <= stop {
-      return 0
+    if server == fleet.customers[id].home or loads[server] + customer.size > machine.capacity {
+      continue
     }
 
-    if is_empty { wait = campaign.reinstall_minutes + reaction_minutes }
+    view = fleet.servers[server]
+    if loads[server] > 0 {
+      if view.version is some(running) and version <= running <= stop { return now }
+      continue
+    }
+
+    // Taking up an empty server frees nothing, so that's only done for a full upgrade.
+    installed = if view.version == stop {
+      view.due else now
+    } else {
+      now + campaign.reinstall_minutes
+    }
+
+    if installed <= now { return now }
+    soonest = min(installed, soonest else installed)
   }
 
-  wait
+  first_order_after(try soonest, customer, now)
+}
+
+// The controller takes a minute to act on a reinstall, unless it's due to plan just then. It is at
+// midnight, and when the customer's first window of the day opens.
+fn first_order_after(installed: Minute, customer: Customer, now: Minute) -> Minute {
+  midnight = installed - installed.floor_mod(day)
+  opening =
+    customer.calendar.next_start_ignoring_freezes(max(now, midnight), customer.minutes_needed())
+  if installed == midnight or opening == installed {
+    installed
+  } else {
+    installed + reaction_minutes
+  }
 }

@@ -122,7 +122,16 @@ test "a freeze isn't blamed for a window that closes before a spare could be rea
     == ["2027-03-01 to 2027-03-01: 1d"]
 }
 
-test "nor for one that the customer would spend resting after a retreat" {
+test "it is for one that opens just as the spare is ready, even after a long reinstall" {
+  spare = (`"version": "2"`, `"version": "1"`)
+  window = ("Sat 22:00-06:00", "daily 02:00-03:30")
+  expect blamed(lone([(1, 1)], [spare, window])) == ["2027-03-01 to 2027-03-01: 1d"]
+
+  slow = (`"versions"`, `"reinstall_minutes": 1560, "versions"`)
+  expect blamed(lone([(2, 2)], [spare, window, slow])) == ["2027-03-02 to 2027-03-02: 1d"]
+}
+
+test "a freeze isn't blamed for a window that the customer would spend resting after a retreat" {
   expect blamed(lone([(7, 7)]), Faults { failed_move_percent: 100 }).is_empty()
 }
 
