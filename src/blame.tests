@@ -1,0 +1,256 @@
+// Checks on drawn campaigns that the right freezes are blamed, and for the right time.
+import ./calendar { Freeze, Minute }
+import ./campaign { CustomerId, ServerId }
+import ./faults { Faults }
+import ./holdups { Holdup, Tally }
+import ./simulation { Simulation }
+import ./worlds { Diary, Tenant, Weather, World, midnight }
+
+// The rules in NOTES.md, followed a minute at a time. Like the program, it looks at the
+// controller's picture whenever a plan is made.
+data Model {
+  world: World,
+  diaries: List<Diary>,
+  holding: Map<CustomerId, Holdup> = Map(),
+  tallies: Map<Holdup, Tally> = Map(),
+  first_seen: List<(Minute, Holdup)> = [],
+  last_losses: Map<CustomerId, Freeze> = Map(),
+  reinstalls_ordered: Map<Int, Minute> = Map(),
+}
+
+fn Model.count(edit self, from: Minute, to: Minute) {
+  for _, holdup in @holding {
+    for minute in from..to {
+      if minute < holdup.freeze.end { @tallies[holdup].minutes += 1 }
+    }
+  }
+}
+
+fn Model.look(edit self, simulation: Simulation) {
+  for view in simulation.controller.fleet.servers.items {
+    if view.reinstall is some(order) {
+      _ = @reinstalls_ordered.get_or_insert(order.number, simulation.now)
+    }
+  }
+
+  before = replace(edit @holding, Map())
+  for id: CustomerId, _ in simulation.campaign.customers {
+    view = simulation.controller.fleet.customers[id]
+    if view.move is not none or version_on(simulation, view.home) == 3 { continue }
+    costly = @costly_freeze(simulation, id)
+    if costly is some(freeze) { @last_losses[id] = freeze }
+
+    load = @load(simulation, view.home)
+    if not is_nearly_empty(@world, view.home, load) { continue }
+    holdup = match before.get(id) {
+      some(ongoing) if simulation.now < ongoing.freeze.end => ongoing
+      else => Holdup { customer: id, server: view.home, freeze: costly else continue }
+    }
+
+    @holding[id] = holdup
+    if not @tallies.has(holdup) { @first_seen.push((simulation.now, holdup)) }
+    edit tally = @tallies.get_or_insert(holdup, Tally { lowest_load: load })
+    if load < tally.lowest_load { tally.lowest_load = load }
+  }
+}
+
+fn is_nearly_empty(world: World, server: ServerId, load: Int) -> Bool {
+  load <= world.capacity(Int(server)) * world.nearly_empty_percent / 100
+}
+
+fn version_on(simulation: Simulation, server: ServerId) -> Int? {
+  Int(try simulation.controller.fleet.servers[server].version)
+}
+
+fn Model.load(self, simulation: Simulation, server: ServerId) -> Int {
+  var load = 0
+  for place, view in simulation.controller.fleet.customers.items {
+    if view.home == server or view.move?.to == server { load += @world.tenants[place].size }
+  }
+
+  load
+}
+
+// Returns when each server that has room for the customer could take it.
+fn Model.offers(self, simulation: Simulation, id: CustomerId) -> List<Minute> {
+  home = simulation.controller.fleet.customers[id].home
+  current = version_on(simulation, home) else panic("a home has a version")
+  var stop = current + 1
+  while stop < 3 and not @world.is_required[stop] { stop += 1 }
+
+  var offers = List<Minute>()
+  for server: ServerId, _ in simulation.campaign.servers {
+    load = @load(simulation, server)
+    if server == home or @world.capacity(Int(server)) - load < @world.tenants[Int(id)].size {
+      continue
+    }
+
+    version = version_on(simulation, server)
+    if load > 0 {
+      if version is some(running) and current <= running <= stop { offers.push(simulation.now) }
+    } else if version != stop {
+      offers.push(@first_order(id, simulation.now, simulation.now + @world.reinstall_time()))
+    } else if simulation.controller.fleet.servers[server].reinstall is some(order) {
+      ordered = @reinstalls_ordered[order.number]
+      offers.push(@first_order(id, simulation.now, ordered + @world.reinstall_time()))
+    } else {
+      offers.push(simulation.now)
+    }
+  }
+
+  offers
+}
+
+fn Model.first_order(self, id: CustomerId, now: Minute, installed: Minute) -> Minute {
+  if installed <= now { return now }
+  needs = @world.tenants[Int(id)].needs()
+  opening = first_minute(max(now, installed / 1440 * 1440), @world.end(), minute => {
+    @diaries[Int(id)].window_left(minute) >= needs
+  })
+
+  if installed % 1440 == 0 or opening == installed { installed } else { installed + 1 }
+}
+
+fn Model.costly_freeze(self, simulation: Simulation, id: CustomerId) -> Freeze? {
+  tenant = @world.tenants[Int(id)]
+  diary = @diaries[Int(id)]
+  needs = tenant.needs()
+  if tenant.freezes.is_empty() { return none }
+
+  rested = max(simulation.now, simulation.controller.fleet.customers[id].rests_until)
+  ready = max(rested, try @offers(simulation, id).min())
+  chance = try first_minute(ready, @world.end(), minute => diary.window_left(minute) >= needs)
+  too_late = chance + min(diary.window_left(chance) - needs + 1, 1440)
+  if first_minute(rested, too_late, minute => diary.time_left(minute) >= needs) is not none {
+    return none
+  }
+
+  tenant.frozen_days()
+    .map(((first, last)) => Freeze { start: midnight(first), end: midnight(last + 1) })
+    .filter(freeze => {
+      first_minute(chance, chance + needs, minute => freeze.start <= minute < freeze.end)
+        is not none
+    })
+    .max_by(freeze => freeze.end)
+}
+
+fn Model.stranding_freeze(self, id: CustomerId) -> Freeze? {
+  freeze = try @last_losses.get(id)
+  needs = @world.tenants[Int(id)].needs()
+  later = first_minute(freeze.end, @world.end(), at => @diaries[Int(id)].time_left(at) >= needs)
+  if later is none { freeze } else { none }
+}
+
+fn first_minute(from: Minute, before: Minute, is_wanted: fn(Minute) -> Bool) -> Minute? {
+  for minute in from..before {
+    if is_wanted(minute) { return minute }
+  }
+
+  none
+}
+
+// However late the controller's news is, the servers bear out what it says of them.
+fn expect_true_of_servers(world: World, simulation: Simulation, holdup: Holdup) {
+  host = simulation.hosts[holdup.server]
+  expect host.stay(holdup.customer) == :living
+  expect is_nearly_empty(world, holdup.server, host.load())
+  expect host.version() is some(version) and Int(version) < 3
+
+  size = world.tenants[Int(holdup.customer)].size
+  expect simulation.hosts.items.any(other => {
+    other.id != host.id and other.load() + size <= world.capacity(Int(other.id))
+  })
+}
+
+fn compare_with_model(world: World, faults: Faults, seed: Int) {
+  var simulation = Simulation(world.campaign(), faults, seed)
+  var model = Model { world, diaries: world.diaries() }
+  var checked_at: Minute? = none
+  while simulation.step() {
+    if checked_at == simulation.controller.holdups.checked_at { continue }
+    model.count(checked_at else simulation.now, simulation.now)
+    model.look(simulation)
+    checked_at = simulation.now
+    for _, holdup in model.holding {
+      if model.first_seen.has((simulation.now, holdup)) {
+        expect_true_of_servers(world, simulation, holdup)
+      }
+    }
+  }
+
+  model.count(checked_at else simulation.now, simulation.now)
+  expect simulation.tallies() == model.tallies
+  expect model.first_seen == simulation.timeline.filter_map(entry => {
+    if entry.event is :tied_up(holdup) { (entry.at, holdup) } else { none }
+  })
+
+  for id: CustomerId, _ in simulation.campaign.customers {
+    expect simulation.controller.holdups.stranding_freeze(simulation.campaign, id)
+      == model.stranding_freeze(id)
+  }
+
+  // Nobody is blamed for a freeze and then leaves before it's over.
+  for (at, holdup) in model.first_seen {
+    expect not simulation.timeline.any(entry => {
+      entry.event is :move_started(move, _, _)
+        and move.customer == holdup.customer
+        and at <= entry.at < holdup.freeze.end
+    })
+  }
+}
+
+test "just the freezes that tie up machines are named, for the right time" (world: World) {
+  set_time_limit(120s)
+  compare_with_model(world, Faults {}, 1)
+}
+
+test "they still are, whatever goes wrong" (world: World, weather: Weather, seed: Int) {
+  set_time_limit(120s)
+  compare_with_model(world, weather.faults(), seed)
+}
+
+// The model would agree with a controller that seldom looked.
+test "freezes are checked every midnight, and a minute after a customer or a server settles" (
+  world: World,
+) {
+  set_time_limit(120s)
+  var simulation = Simulation(world.campaign(), Faults {}, 1)
+  var checks = Set<Minute>()
+  while simulation.step() { checks.add(simulation.controller.holdups.checked_at) }
+
+  for at in world.start()..simulation.now by 1440 { expect checks.has(at) }
+  for entry in simulation.timeline {
+    if entry.event is :released(_) | :reinstalled(_) and entry.at < simulation.now {
+      expect checks.has(entry.at + 1) or checks.has(entry.at)
+    }
+  }
+}
+
+fn first_departure(simulation: Simulation) -> Minute? {
+  simulation.timeline.first_where(entry => entry.event is :move_started(_, _, _))?.at
+}
+
+// This doesn't use the model. It runs the campaign again, without the freezes.
+test "a lone customer is blamed just if it would have left in an earlier window" (
+  surroundings: World,
+  tenant: Tenant,
+) {
+  set_time_limit(120s)
+  world = World {
+    ..surroundings,
+    nearly_empty_percent: 100,
+    is_required: [false; 4],
+    tenants: [tenant],
+  }
+
+  frozen = simulation.run(world.campaign())
+  thawed = simulation.run(World { ..world, tenants: [Tenant { ..tenant, freezes: [] }] }.campaign())
+
+  is_window_lost = match (first_departure(thawed), first_departure(frozen)) {
+    (none, _) => false
+    (some(_), none) => true
+    (some(could), some(did)) => did - could >= min(world.diary(tenant).window_left(could), 1440)
+  }
+
+  expect frozen.tallies().is_empty() != is_window_lost
+}
