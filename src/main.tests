@@ -1,6 +1,8 @@
 // These tests run the real main on a simulated machine.
 import server/scenarios { CommandResult, run_command, write_file }
 import ./fixtures { small_json, small_json_with }
+import ./report { expect_one_story }
+import ./worlds { Weather, World }
 
 const small_output: [u8] = embed "../test/small.out"
 
@@ -45,6 +47,27 @@ test "a sample can be piped into a run" with scenarios {
     file = run_command("sample --customers 20").stdout
     expect run_command("run - --summary", input: file).exit_code == 0
   })
+}
+
+test "the timeline, the summary and the exit code tell one story" (
+  world: World,
+  weather: Weather?,
+  seed: u8,
+) with scenarios {
+  set_time_limit(120s)
+  file = campaign_file.CampaignFile { ..world.file(), faults: weather?.faults() else Faults {} }
+  ended = simulation.run(world.campaign(), file.faults, seed)
+  with_tool(() => {
+    result = run_command("run - --seed {seed}", input: json.encode(file))
+    expect result.stderr.is_empty()
+    expect_one_story(world, ended, result.stdout, result.exit_code)
+  })
+
+  // Without faults, the controller hears at once that the work is done.
+  if weather is none and ended.hosts.items.all(host => host.version() == ended.campaign.target()) {
+    expect ended.controller.is_done(ended.campaign)
+    expect ended.now == (ended.timeline.last()?.at else world.start())
+  }
 }
 
 fn expect_unfinished(changes: [(Str, Str)], explanation: Str) {

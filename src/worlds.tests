@@ -211,4 +211,6 @@ pub fn World.diaries(self) -> List<Diary> { @tenants.map(tenant => @diary(tenant
 pub fn Diary.window_left(self, now: Minute) -> Int { @by_windows[now - @start] }
 pub fn Diary.time_left(self, now: Minute) -> Int { @by_windows_and_freezes[now - @start] }
 
+pub fn Diary.longest_window(self) -> Int { @by_windows.max() else 0 }
+
 pub fn Tenant.needs(self) -> Int { @move_minutes + @retreat_minutes }
