@@ -48,4 +48,5 @@ test "each fault can be made certain" (seed: u8) {
 
   var echoing = Network(faults, random.new(seed))
   expect echoing.transmit() == [1, 1]
+  expect echoing.traffic == Traffic { sent: 1, repeated: 1, delayed: 1 }
 }

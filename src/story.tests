@@ -36,6 +36,7 @@ pub data Story {
   // These customers have left these servers, which may not have heard that they arrived.
   unconfirmed: Set<(Int, Int)> = Set(),
   down: Set<Text> = Set(),
+  last_restarts: Map<Text, Minute> = Map(),
   outages: List<Outage> = [],
   complaints: List<Complaint> = [],
   counts: Counts = Counts {},
@@ -132,6 +133,7 @@ fn Story.follow(edit self, sentence: Str) -> Text {
     [.., node, "restarts"] => {
       expect @down.has(node)
       _ = @down.swap_remove(node)
+      @last_restarts[node] = @now
       "{node_name(node)} restarts"
     }
     else => panic("that isn't an event: {sentence}")
@@ -186,11 +188,16 @@ fn Story.arrive(edit self, customer: Int) -> Text {
 fn Story.retreat(edit self, customer: Int, cause: Str) -> Text {
   place = @outage_of(customer)
   expect @outages[place].retreat_began is none and @is_up(@homes[customer])
-  expect cause is "the transfer ran out of time" | "the conversion failed"
-    | "a crash cut the work short"
+  Outage { to, began, window_end, .. } = @outages[place]
+  expect match cause {
+    "the transfer ran out of time" => @now + @world.tenants[customer].needs() > window_end
+    "a crash cut the work short" => @last_restarts.get("s{to}") is some(at) and at >= began
+    else => cause == "the conversion failed"
+  }
+
   @outages[place].retreat_began = @now
   @counts.retreated += 1
-  "c{customer} retreats from s{@outages[place].to} to s{@homes[customer]}: {cause}"
+  "c{customer} retreats from s{to} to s{@homes[customer]}: {cause}"
 }
 
 fn Story.come_back(edit self, customer: Int) -> Text {
@@ -229,7 +236,9 @@ fn Story.join(edit self, server: Int) -> Text {
 }
 
 fn Story.go_blank(edit self, server: Int, cause: Str) -> Text {
-  expect cause is "the conversion failed" | "a crash cut the work short"
+  has_just_restarted = @last_restarts.get("s{server}") == @now
+  expect cause
+    == if has_just_restarted { "a crash cut the work short" } else { "the conversion failed" }
   @counts.failed_reinstalls += 1
   "s{server} is left blank, without v{@end_install(server)}: {cause}"
 }
