@@ -32,6 +32,15 @@ pub spec fn Calendar.permits_all(self, start: Int, end: Int) -> Bool {
   every minute in start..end { @permits(minute) }
 }
 
+// The windows are open for all of this time, though a freeze may cover it.
+pub spec fn Calendar.is_open_for(self, start: Int, length: Int) -> Bool {
+  every minute in start..start + length { @is_in_window(minute) }
+}
+
+pub spec fn Calendar.has_no_start(self, from: Int, before: Int, length: Int) -> Bool {
+  every start in from..before { not @permits_all(start, start + length) }
+}
+
 fn Window.minutes_since_opening(self, now: Minute) -> Int {
   (now - first_monday - @opens).floor_mod(week)
 }
@@ -87,12 +96,45 @@ pub fn Calendar.fits(self, start: Minute, length: Size) -> Bool {
 
 // Returns the first time from `earliest` to `latest` at which `length` minutes of work fit.
 pub fn Calendar.next_start(self, earliest: Minute, latest: Minute, length: Size) -> Minute? {
+  claim match result {
+    some(start) => earliest <= start <= latest
+      and @permits_all(start, start + length)
+      and @has_no_start(earliest, start, length)
+    none => @has_no_start(earliest, latest + 1, length)
+  }
+
   @search(try @next_start_ignoring_freezes(earliest, length), latest, length)
 }
 
 // Every week has the same windows, so this returns none only if the work never fits.
 pub fn Calendar.next_start_ignoring_freezes(self, earliest: Minute, length: Size) -> Minute? {
-  Calendar { windows: @windows }.search(earliest, earliest + week, length)
+  claim if result is some(start) { earliest <= start and @is_open_for(start, length) }
+  claim every start: Int {
+    if earliest <= start and @is_open_for(start, length) {
+      result is some(first) and first <= start
+    }
+  }
+
+  unfrozen = Calendar { windows: @windows }
+  prove every start: Int {
+    if @is_open_for(start, length) {
+      same_time = earliest + (start - earliest).floor_mod(week)
+      unfrozen.permits_all(same_time, same_time + length)
+    }
+  } by {
+    windows_repeat(self, start, earliest + (start - earliest).floor_mod(week), length)
+  }
+
+  unfrozen.search(earliest, earliest + week, length)
+}
+
+proof fn windows_repeat(calendar: Calendar, start: Int, other: Int, length: Int) {
+  require calendar.is_open_for(start, length), (start - other).floor_mod(week) == 0
+  claim calendar.is_open_for(other, length)
+
+  prove every minute in other..other + length { calendar.is_in_window(minute) } by {
+    prove calendar.is_in_window(minute + start - other)
+  }
 }
 
 // Returns the freeze that takes away the next chance to do the work between `ready` and `end`. If
@@ -118,8 +160,17 @@ pub fn Calendar.blocking_freeze(
 }
 
 fn Calendar.search(self, earliest: Minute, latest: Minute, length: Size) -> Minute? {
+  claim match result {
+    some(start) => earliest <= start <= latest
+      and @permits_all(start, start + length)
+      and @has_no_start(earliest, start, length)
+    none => @has_no_start(earliest, latest + 1, length)
+  }
+
   var start = earliest
   while start <= latest {
+    invariant earliest <= start and @has_no_start(earliest, start, length)
+
     closed = @closes_at(start, start + length)
     if closed == start + length { return start }
     start = try @next_chance(closed)
@@ -130,6 +181,13 @@ fn Calendar.search(self, earliest: Minute, latest: Minute, length: Size) -> Minu
 
 // Returns the end of the freeze that `closed` is in, or else the next opening of a window.
 fn Calendar.next_chance(self, closed: Minute) -> Minute? {
+  proved require not @permits(closed)
+
+  claim match result {
+    some(next) => closed < next and every minute in closed..next { not @permits(minute) }
+    none => @windows.is_empty()
+  }
+
   if @freezes.first_where(freeze => freeze.start <= closed < freeze.end) is some(freeze) {
     return freeze.end
   }

@@ -58,6 +58,9 @@ pub fn Campaign.allows_step(self, from: VersionId, to: VersionId) -> Bool {
 
 // Returns the furthest version that a customer can reach in one move.
 pub fn Campaign.next_stop(self, from: VersionId) -> VersionId {
+  claim if from <= @target() { @skips_nothing(from, result) }
+  claim result == @target() or (from < result and @versions[result].is_required)
+
   for id: VersionId, version in @versions {
     if id > from and version.is_required { return id }
   }
