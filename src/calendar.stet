@@ -41,6 +41,29 @@ pub spec fn Calendar.has_no_start(self, from: Int, before: Int, length: Int) -> 
   every start in from..before { not @permits_all(start, start + length) }
 }
 
+// The work would fit the windows at `start`. As it is, it can't begin from `now` until that window
+// has closed, a day has passed or it's too late to finish by `end`.
+pub spec fn Calendar.loses_chance(self, now: Int, start: Int, end: Int, length: Int) -> Bool {
+  now <= start
+    and start + length <= end
+    and @is_open_for(start, length)
+    and every other in now..start + day {
+      if other + length <= end and @is_open_for(start, other + length - start) {
+        not @permits_all(other, other + length)
+      }
+    }
+}
+
+pub spec fn Calendar.is_first_opening(self, earliest: Int, start: Int, length: Int) -> Bool {
+  earliest <= start
+    and @is_open_for(start, length)
+    and every other in earliest..start { not @is_open_for(other, length) }
+}
+
+pub spec fn Freeze.overlaps(self, start: Int, length: Int) -> Bool {
+  @start < start + length and start < @end
+}
+
 fn Window.minutes_since_opening(self, now: Minute) -> Int {
   (now - first_monday - @opens).floor_mod(week)
 }
@@ -150,13 +173,46 @@ pub fn Calendar.blocking_freeze(
   end: Minute,
   length: Size,
 ) -> Freeze? {
+  // A freeze is named just if the first chance is lost, and it's in the way of that chance.
+  claim every start: Int {
+    if @is_first_opening(max(now, ready), start, length) {
+      (result is not none) == @loses_chance(now, start, end, length)
+    }
+  }
+
+  claim if result is some(freeze) {
+    @freezes.has(freeze) and any start: Int {
+      ready <= start and @loses_chance(now, start, end, length) and freeze.overlaps(start, length)
+    }
+  }
+
+  // It's never one that the customer could get away before or during.
+  claim if result is some(freeze) { now < freeze.end and @has_no_start(now, freeze.end, length) }
+
   start = try @next_start_ignoring_freezes(max(now, ready), length)
   if start + length > end { return none }
   last_start = @windows_close_at(start, min(end, start + day - 1 + length)) - length
   if @search(now, last_start, length) is not none { return none }
 
+  prove every freeze in @freezes {
+    if freeze.overlaps(start, length) {
+      every other in start..freeze.end { not @permits_all(other, other + length) }
+    }
+  } by {
+    freeze_blocks(self, freeze, start, length)
+  }
+
   overlapping = @freezes.filter(freeze => freeze.start < start + length and start < freeze.end)
   overlapping.max_by(freeze => freeze.end)
+}
+
+proof fn freeze_blocks(calendar: Calendar, freeze: Freeze, start: Int, length: Int) {
+  require calendar.freezes.has(freeze), freeze.overlaps(start, length), length > 0
+  claim calendar.has_no_start(start, freeze.end, length)
+
+  prove every other in start..freeze.end { not calendar.permits_all(other, other + length) } by {
+    prove not calendar.permits(max(other, freeze.start))
+  }
 }
 
 fn Calendar.search(self, earliest: Minute, latest: Minute, length: Size) -> Minute? {

@@ -2,6 +2,7 @@
 import ./calendar { Freeze, Minute, day }
 import ./campaign { Campaign, Customer, CustomerId, ServerId }
 import ./fleet { Fleet, Loads }
+import ./holdups_spec { costs_a_window, could_take, has_somewhere_to_go, is_fair }
 import ./protocol { reaction_minutes }
 
 pub data Holdup { customer: CustomerId, server: ServerId, freeze: Freeze }
@@ -16,11 +17,14 @@ pub type Holdups {
   // The latest freeze that cost each customer a chance, however full its server was.
   last_losses: Map<CustomerId, Freeze> = Map(),
 }
+  claim every holdup in @current { @tallies.has(holdup) }
 
 pub fn Holdups.new(start: Minute) -> Holdups { Holdups { checked_at: start } }
 
 // The controller may have been down since it last checked, and a freeze may have ended meanwhile.
 pub fn Holdups.tallies_at(self, now: Minute) -> Map<Holdup, Tally> {
+  claim every holdup: Holdup { result.has(holdup) == @tallies.has(holdup) }
+
   var tallies = copy @tallies
   for holdup in @current {
     tallies[holdup].minutes += min(now, holdup.freeze.end) - @checked_at
@@ -44,24 +48,38 @@ pub fn Holdups.stranding_freeze(self, campaign: Campaign, id: CustomerId) -> Fre
 
 // Returns the holdups that haven't been seen before.
 pub fn Holdups.update(edit self, campaign: Campaign, fleet: Fleet, now: Minute) -> List<Holdup> {
+  // Nobody is blamed unless its freeze cost it a chance to leave a nearly empty machine.
+  claim every holdup in result { is_fair(campaign, fleet, fleet.loads(campaign), holdup, now) }
+  claim every holdup: Holdup {
+    @tallies.has(holdup) == ((old @tallies).has(holdup) or result.has(holdup))
+  }
+
   @tallies = @tallies_at(now)
   @checked_at = now
 
   loads = fleet.loads(campaign)
   var found = List<Holdup>()
   for id: CustomerId, _ in campaign.customers {
+    invariant every holdup in found {
+      @tallies.has(holdup) or is_fair(campaign, fleet, loads, holdup, now)
+    }
+
     view = fleet.customers[id]
     if view.move is not none or fleet.version_of(id) == campaign.target() { continue }
     costly = costly_freeze(campaign, fleet, loads, id, now)
     if costly is some(freeze) { @last_losses[id] = freeze }
 
     if not is_nearly_empty(campaign, view.home, loads[view.home]) { continue }
-    freeze = @ongoing_freeze(id, now) else costly else continue
+    freeze = @ongoing_freeze(id, view.home, now) else costly else continue
     found.push(Holdup { customer: id, server: view.home, freeze })
   }
 
   news = found.filter(holdup => not @tallies.has(holdup))
-  for holdup in found {
+  for place, holdup in found {
+    invariant every other: Holdup {
+      @tallies.has(other) == ((old @tallies).has(other) or found[..place].has(other))
+    }
+
     load = loads[holdup.server]
     edit tally = @tallies.get_or_insert(holdup, Tally { lowest_load: load })
     tally.lowest_load = min(tally.lowest_load, load)
@@ -76,8 +94,10 @@ fn is_nearly_empty(campaign: Campaign, server: ServerId, load: Int) -> Bool {
 }
 
 // Once a freeze has cost a customer a window, it's to blame until it ends.
-fn Holdups.ongoing_freeze(self, id: CustomerId, now: Minute) -> Freeze? {
-  @current.first_where(each => each.customer == id and now < each.freeze.end)?.freeze
+fn Holdups.ongoing_freeze(self, id: CustomerId, home: ServerId, now: Minute) -> Freeze? {
+  @current.first_where(
+    each => each.customer == id and each.server == home and now < each.freeze.end
+  )?.freeze
 }
 
 // Returns the freeze that takes away the customer's next chance to move.
@@ -88,6 +108,11 @@ fn costly_freeze(
   id: CustomerId,
   now: Minute,
 ) -> Freeze? {
+  claim if result is some(freeze) {
+    has_somewhere_to_go(campaign, fleet, loads, id)
+      and costs_a_window(campaign, fleet, id, freeze, now)
+  }
+
   customer = campaign.customers[id]
   if customer.calendar.freezes.all(freeze => freeze.end <= now) { return none }
 
@@ -104,11 +129,17 @@ fn room_ready_at(
   id: CustomerId,
   now: Minute,
 ) -> Minute? {
+  claim (result is not none) == has_somewhere_to_go(campaign, fleet, loads, id)
+
   customer = campaign.customers[id]
   version = fleet.version_of(id)
   stop = campaign.next_stop(version)
   var soonest: Minute? = none
   for server: ServerId, machine in campaign.servers {
+    invariant (soonest is not none) == any other: ServerId {
+      Int(other) < server and could_take(campaign, fleet, loads, other, id)
+    }
+
     if server == fleet.customers[id].home or loads[server] + customer.size > machine.capacity {
       continue
     }

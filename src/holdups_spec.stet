@@ -1,0 +1,74 @@
+// The terms in which the claims about blame are written. They're about the controller's picture.
+import ./calendar { Freeze }
+import ./campaign { Campaign, CustomerId, ServerId }
+import ./fleet { Fleet, Loads }
+import ./holdups { Holdup }
+
+// The server has room for the customer, and is empty or runs a version that it may move to.
+pub spec fn could_take(
+  campaign: Campaign,
+  fleet: Fleet,
+  loads: Loads,
+  server: ServerId,
+  id: CustomerId,
+) -> Bool {
+  customer = campaign.customers.get(Int(id)) else return false
+  machine = campaign.servers.get(Int(server)) else return false
+  load = loads.get(server) else return false
+  home = fleet.customers.get(id)?.home else return false
+  if server == home or load + customer.size > machine.capacity { return false }
+  if load <= 0 { return true }
+
+  from = fleet.servers.get(home)?.version else return false
+  to = fleet.servers.get(server)?.version else return false
+  Int(to) < campaign.versions.size and campaign.skips_nothing(from, to)
+}
+
+pub spec fn has_somewhere_to_go(
+  campaign: Campaign,
+  fleet: Fleet,
+  loads: Loads,
+  id: CustomerId,
+) -> Bool {
+  any server: ServerId { could_take(campaign, fleet, loads, server, id) }
+}
+
+// The freeze is the customer's own, and takes away a window that comes after any rest and within
+// the campaign. The customer has no other chance to move until the freeze is over.
+pub spec fn costs_a_window(
+  campaign: Campaign,
+  fleet: Fleet,
+  id: CustomerId,
+  freeze: Freeze,
+  now: Int,
+) -> Bool {
+  customer = campaign.customers.get(Int(id)) else return false
+  view = fleet.customers.get(id) else return false
+  calendar = customer.calendar
+  length = customer.move_minutes + customer.retreat_minutes
+  rested = max(now, view.rests_until)
+  calendar.freezes.has(freeze)
+    and calendar.has_no_start(rested, freeze.end, length)
+    and any start: Int {
+      calendar.loses_chance(rested, start, campaign.end, length) and freeze.overlaps(start, length)
+    }
+}
+
+pub spec fn is_fair(
+  campaign: Campaign,
+  fleet: Fleet,
+  loads: Loads,
+  holdup: Holdup,
+  now: Int,
+) -> Bool {
+  view = fleet.customers.get(holdup.customer) else return false
+  machine = campaign.servers.get(Int(holdup.server)) else return false
+  load = loads.get(holdup.server) else return false
+  version = fleet.servers.get(holdup.server)?.version else return false
+  view.home == holdup.server
+    and view.move is none
+    and Int(version) != campaign.versions.size - 1
+    and load * 100 <= machine.capacity * campaign.nearly_empty_percent
+    and has_somewhere_to_go(campaign, fleet, loads, holdup.customer)
+    and costs_a_window(campaign, fleet, holdup.customer, holdup.freeze, now)
+}
