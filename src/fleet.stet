@@ -34,9 +34,30 @@ pub fn Fleet.version_of(self, customer: CustomerId) -> VersionId {
   @servers[@customers[customer].home].version else panic("a server with customers has a version")
 }
 
+// The room that the first `count` customers take up on the server.
+spec fn Fleet.room_taken(self, campaign: Campaign, server: ServerId, count: Int) -> Int {
+  if count <= 0 { return 0 }
+  customer = campaign.customers.get(count - 1) else return 0
+  view = @customers.items.get(count - 1) else return 0
+  at_home = if view.home == server { Int(customer.size) } else { 0 }
+  on_its_way = if view.move?.to == server { Int(customer.size) } else { 0 }
+  @room_taken(campaign, server, count - 1) + at_home + on_its_way
+}
+
 pub fn Fleet.loads(self, campaign: Campaign) -> Loads {
+  claim result.items.size == campaign.servers.size
+  claim every server: ServerId {
+    if result.get(server) is some(load) {
+      load == @room_taken(campaign, server, campaign.customers.size)
+    }
+  }
+
   var loads = Loads.filled(campaign.servers, 0)
   for id: CustomerId, customer in campaign.customers {
+    invariant every server: ServerId {
+      if loads.get(server) is some(load) { load == @room_taken(campaign, server, Int(id)) }
+    }
+
     view = @customers[id]
     loads[view.home] += customer.size
     if view.move is some(move) { loads[move.to] += customer.size }
