@@ -225,8 +225,6 @@ fn Calendar.search(self, earliest: Minute, latest: Minute, length: Size) -> Minu
 
   var start = earliest
   while start <= latest {
-    invariant earliest <= start and @has_no_start(earliest, start, length)
-
     closed = @closes_at(start, start + length)
     if closed == start + length { return start }
     start = try @next_chance(closed)

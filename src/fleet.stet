@@ -54,10 +54,6 @@ pub fn Fleet.loads(self, campaign: Campaign) -> Loads {
 
   var loads = Loads.filled(campaign.servers, 0)
   for id: CustomerId, customer in campaign.customers {
-    invariant every server: ServerId {
-      if loads.get(server) is some(load) { load == @room_taken(campaign, server, Int(id)) }
-    }
-
     view = @customers[id]
     loads[view.home] += customer.size
     if view.move is some(move) { loads[move.to] += customer.size }

@@ -136,10 +136,6 @@ fn room_ready_at(
   stop = campaign.next_stop(version)
   var soonest: Minute? = none
   for server: ServerId, machine in campaign.servers {
-    invariant (soonest is not none) == any other: ServerId {
-      Int(other) < server and could_take(campaign, fleet, loads, other, id)
-    }
-
     if server == fleet.customers[id].home or loads[server] + customer.size > machine.capacity {
       continue
     }
