@@ -2,7 +2,8 @@
 import server/scenarios { CommandResult, run_command, write_file }
 import ./fixtures { small_json, small_json_with }
 import ./report { expect_one_story }
-import ./worlds { Weather, World }
+import ./simulation { Simulation }
+import ./worlds { Hardware, Tenant, Weather, World }
 
 const small_output: [u8] = embed "../test/small.out"
 
@@ -49,25 +50,56 @@ test "a sample can be piped into a run" with scenarios {
   })
 }
 
-test "the timeline, the summary and the exit code tell one story" (
-  world: World,
-  weather: Weather?,
-  seed: u8,
-) with scenarios {
-  set_time_limit(120s)
-  file = campaign_file.CampaignFile { ..world.file(), faults: weather?.faults() else Faults {} }
-  ended = simulation.run(world.campaign(), file.faults, seed)
+fn run_and_read(world: World, faults: Faults, seed: Int) -> Simulation {
+  file = campaign_file.CampaignFile { ..world.file(), faults }
+  ended = simulation.run(world.campaign(), faults, seed)
   with_tool(() => {
     result = run_command("run - --seed {seed}", input: json.encode(file))
     expect result.stderr.is_empty()
     expect_one_story(world, ended, result.stdout, result.exit_code)
   })
 
+  ended
+}
+
+test "the timeline, the summary and the exit code tell one story" (
+  world: World,
+  weather: Weather?,
+  seed: u8,
+) with scenarios {
+  set_time_limit(120s)
+  ended = run_and_read(world, weather?.faults() else Faults {}, seed)
+
   // Without faults, the controller hears at once that the work is done.
   if weather is none and ended.hosts.items.all(host => host.version() == ended.campaign.target()) {
     expect ended.controller.is_done(ended.campaign)
     expect ended.now == (ended.timeline.last()?.at else world.start())
   }
+}
+
+// Drawn campaigns seldom have a move that's still going on when its window closes.
+test "they do when news comes late in a short window that ends the campaign" (seed: u8)
+    with scenarios {
+  set_time_limit(120s)
+  tenant = Tenant {
+    size: 1,
+    server: 0,
+    move_minutes: 30,
+    retreat_minutes: 15,
+    periods: [:timed(:daily, (23, 0), (1, 0), none)],
+    freezes: [],
+  }
+
+  last_version = Hardware { version: 3, extra_room: 10 }
+  world = World {
+    more_days: 1,
+    is_required: [false; 4],
+    servers: [Hardware { version: 0, extra_room: 1 }, last_version, last_version, last_version],
+    tenants: List.filled(8, tenant),
+  }
+
+  faults = Faults { lost_message_percent: 40, delayed_message_percent: 40, failed_move_percent: 40 }
+  _ = run_and_read(world, faults, seed)
 }
 
 fn expect_unfinished(changes: [(Str, Str)], explanation: Str) {

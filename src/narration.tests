@@ -17,4 +17,9 @@ test "the printed timeline keeps the rules, and ends where the servers do" (
     home = ended.hosts.items[told.homes[Int(id)]]
     expect home.rooms.has(id) and (home.stay(id) == :living) == told.is_online(Int(id))
   }
+
+  expect told.counts.late_confirmations == ended.timeline.count(entry => {
+    entry.event is :released(move)
+      and not ended.timeline.has(Entry { at: entry.at, event: :arrived(move) })
+  })
 }

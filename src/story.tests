@@ -20,6 +20,7 @@ pub data Counts {
   arrived: Int = 0,
   retreated: Int = 0,
   canceled: Int = 0,
+  late_confirmations: Int = 0,
   reinstalled: Int = 0,
   failed_reinstalls: Int = 0,
   crashes: Int = 0,
@@ -33,8 +34,8 @@ pub data Story {
   homes: List<Int>,
   versions: List<Int?>,
   installing: Map<Int, Int> = Map(),
-  // These customers have left these servers, which may not have heard that they arrived.
-  unconfirmed: Set<(Int, Int)> = Set(),
+  // When each customer arrived from each server, which may not have heard of it yet.
+  unconfirmed: Map<(Int, Int), Minute> = Map(),
   down: Set<Text> = Set(),
   last_restarts: Map<Text, Minute> = Map(),
   outages: List<Outage> = [],
@@ -178,7 +179,7 @@ fn Story.arrive(edit self, customer: Int) -> Text {
   expect began + tenant.move_minutes <= @now <= window_end - tenant.retreat_minutes
 
   @outages[place].ended = @now
-  @unconfirmed.add((customer, @homes[customer]))
+  @unconfirmed[(customer, @homes[customer])] = @now
   @homes[customer] = to
   expect @load(to) <= @world.capacity(to)
   @counts.arrived += 1
@@ -210,14 +211,15 @@ fn Story.come_back(edit self, customer: Int) -> Text {
 }
 
 fn Story.confirm(edit self, server: Int, customer: Int) -> Text {
-  expect @unconfirmed.has((customer, server)) and @is_up(server)
-  _ = @unconfirmed.swap_remove((customer, server))
+  arrived = @unconfirmed.swap_remove((customer, server)) else panic("c{customer} hasn't left")
+  expect arrived < @now and @is_up(server)
+  @counts.late_confirmations += 1
   "s{server} gets a late confirmation, and frees the room that it kept for c{customer}"
 }
 
 fn Story.install(edit self, server: Int, version: Int) -> Text {
   expect @load(server) == 0 and @is_up(server) and not @installing.has(server)
-  @unconfirmed.retain(((_, source)) => source != server)
+  @unconfirmed.retain((pair, _) => pair.1 != server)
   @versions[server] = none
   @installing[server] = version
   "s{server} is empty, and starts to install v{version}"
