@@ -14,6 +14,8 @@
 - **Did a frozen customer have somewhere to go, if the room then went to someone else?** Yes. Room
   is judged while the customer waits for the window, since the planner passes over a frozen
   customer. Nobody works out who would have got the room without the freeze.
+- **Is "tied up for" the time that the machine waited, or the delay that the freeze caused?** The
+  wait. It starts once the lost window is the customer's next, which may be before the freeze does.
 
 ## Rules that must always hold
 1. A customer is taken offline only if its estimated move and its retreat both fit, back to back,
@@ -47,6 +49,9 @@
   customer has rested and has somewhere to go.
 - A customer has somewhere to go if another server has room for it, and either is in use on a
   version that it may move to, or is empty. An empty one may have to be reinstalled first.
-- If several freezes cover the start of that window, the one that ends last is blamed.
+- If several freezes cover the first time at which the move would fit, the one that ends last is
+  blamed.
+- The controller looks for such freezes whenever it plans: a minute after news, when a move is due,
+  and every midnight. It notices none while it's down.
 - A freeze is given as the reason that a customer is left behind if it took away a usable window,
   and left it no other before the campaign ended. Its machine needn't be nearly empty.

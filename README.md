@@ -68,16 +68,47 @@ repeated or reordered, and whenever work fails or is cut short by a crash:
   customer was last online keeps its room until the customer has come online elsewhere.
 - No customer is online on two servers at once.
 
-The claims are in host.stet, calendar.stet and [handover.stet](src/handover.stet).
+Those proofs stop at the servers' rules. They start from the campaign as it was read, and don't cover
+the simulator that delivers the messages. Servers that refused every order would also meet them.
+
+These hold whenever the controller first blames a freeze for tying up a machine, going by its own
+picture of the servers, which can lag behind:
+- The customer is on that machine, which is nearly empty and isn't on the last version.
+- Another server has room for the customer, and is empty or runs a version that it may move to.
+- The freeze is the customer's own, and covers a time at which its move and retreat would have fit
+  its windows, after any rest and before the campaign ends.
+- The customer can't move later in that window, unless it's a day or more later, or at any other
+  time before the freeze ends.
+
+That a spare could have been reinstalled in time for the window is only tested.
+
+It's also proved that the calendar finds the first time at which a move fits, whenever there is one,
+and that the version that the planner aims for skips no required one.
+
+The claims are in host.stet, [handover.stet](src/handover.stet), [holdups.stet](src/holdups.stet),
+calendar.stet, campaign.stet and fleet.stet.
+
+## What's checked as it runs
+A file is refused if a server starts with more than its capacity, and each server checks that again
+when it's created. A node panics if it's handed a message that's meant for another.
 
 ## What's only tested
-- Reading the campaign file, including its windows and dates, and everything that's printed.
-- The simulator. Generated campaigns are run under heavy faults, and the rules above are checked
-  from outside after every step.
+The drawn campaigns have four servers and last up to three weeks. Their windows have ranges of days
+and times to the minute, and both windows and freezes may touch or overlap.
+- Reading the campaign file. Each minute of a drawn customer's calendar is compared with its file.
+- The simulator. Drawn campaigns are run under heavy faults, and the servers' rules are checked from
+  outside after every step ([audit.tests](src/audit.tests)).
+- That every freeze that ties up a machine is named, for how long, and which freeze is given as the
+  reason that a customer is left behind. These are compared with a slow model, with and without
+  faults. A customer that's alone is also run again without its freezes, and has to be blamed just
+  if it then leaves in an earlier window ([blame.tests](src/blame.tests)).
+- Everything that's printed. The timeline is read back and checked against the rules
+  ([story.tests](src/story.tests)), and the summary and the exit code have to follow from it
+  ([report.tests](src/report.tests)). What the timeline doesn't show, such as the counts of messages
+  and the length of a holdup, is compared with the simulator's own state.
 - That moves happen at all, and that a campaign finishes. It's tested that one spare is enough when
   the servers are all of one size. The planner is a heuristic, and with no spare or mixed sizes it
   can stall where a cleverer plan exists. The summary then says who has no room.
-- Which freezes are blamed, and for how long.
 
 A fault late in a move can keep a customer offline past its window. The summary lists each time
 that it did.
