@@ -102,6 +102,24 @@ test "they do when news comes late in a short window that ends the campaign" (se
   _ = run_and_read(world, faults, seed)
 }
 
+// The order takes a minute to reach cedar, so its answer is still on the way at midnight.
+test "a campaign is finished when its servers are, though the controller hasn't heard"
+    with scenarios {
+  with_tool(() => {
+    faults = `"faults": {"delayed_message_percent": 100, "max_delay_minutes": 1}`
+    write_file("c.json", small_json_with([
+      (`"version": "7.0"},`, `"version": "9.0"},`),
+      (`"version": "7.1"`, `"version": "9.0"`),
+      (`"2027-03-31"`, "\"2027-03-01\", \"reinstall_minutes\": 1439, {faults}"),
+    ]))
+
+    result = run_command("run c.json")
+    expect result.stdout.contains("24:00  cedar joins the 9.0 pool")
+    expect result.stdout.contains("The campaign finished on Mon 2027-03-01 24:00, after 1d.")
+    expect result.exit_code == 0
+  })
+}
+
 fn expect_unfinished(changes: [(Str, Str)], explanation: Str) {
   write_file("c.json", small_json_with(changes))
   result = run_command("run c.json --summary")
