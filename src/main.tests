@@ -2,7 +2,6 @@
 import server/scenarios { CommandResult, run_command, write_file }
 import ./fixtures { small_json, small_json_with }
 import ./report { expect_one_story }
-import ./simulation { Simulation }
 import ./worlds { Hardware, Tenant, Weather, World }
 
 const small_output: [u8] = embed "../test/small.out"
@@ -50,7 +49,7 @@ test "a sample can be piped into a run" with scenarios {
   })
 }
 
-fn run_and_read(world: World, faults: Faults, seed: Int) -> Simulation {
+fn run_and_read(world: World, faults: Faults, seed: Int) {
   file = campaign_file.CampaignFile { ..world.file(), faults }
   ended = simulation.run(world.campaign(), faults, seed)
   with_tool(() => {
@@ -58,8 +57,6 @@ fn run_and_read(world: World, faults: Faults, seed: Int) -> Simulation {
     expect result.stderr.is_empty()
     expect_one_story(world, ended, result.stdout, result.exit_code)
   })
-
-  ended
 }
 
 test "the timeline, the summary and the exit code tell one story" (
@@ -68,13 +65,7 @@ test "the timeline, the summary and the exit code tell one story" (
   seed: u8,
 ) with scenarios {
   set_time_limit(120s)
-  ended = run_and_read(world, weather?.faults() else Faults {}, seed)
-
-  // Without faults, the controller hears at once that the work is done.
-  if weather is none and ended.hosts.items.all(host => host.version() == ended.campaign.target()) {
-    expect ended.controller.is_done(ended.campaign)
-    expect ended.now == (ended.timeline.last()?.at else world.start())
-  }
+  run_and_read(world, weather?.faults() else Faults {}, seed)
 }
 
 // Drawn campaigns seldom have a move that's still going on when its window closes.
@@ -99,7 +90,7 @@ test "they do when news comes late in a short window that ends the campaign" (se
   }
 
   faults = Faults { lost_message_percent: 40, delayed_message_percent: 40, failed_move_percent: 40 }
-  _ = run_and_read(world, faults, seed)
+  run_and_read(world, faults, seed)
 }
 
 // The order takes a minute to reach cedar, so its answer is still on the way at midnight.

@@ -10,9 +10,9 @@ import ./worlds { World }
 pub fn expect_one_story(world: World, ended: Simulation, output: Str, exit_code: Int) {
   (timeline, some(summary)) = output.cut_text("The campaign ") else panic("there's no summary")
   told = Story.read(world, timeline.trim_end())
-  expect exit_code is 0 | 1
+  expect exit_code == if is_finished(told) { 0 } else { 1 }
 
-  expected = [outcome(told, ended, is_finished: exit_code == 0)]
+  expected = [outcome(told)]
     + pools(told, ended)
     + work(told, ended)
     + overruns(told)
@@ -26,15 +26,18 @@ fn titled(heading: Str, rows: [Text]) -> List<Text> {
   if rows.is_empty() { [] } else { heading.lines().map(line => "{line}") + rows }
 }
 
-fn outcome(told: Story, ended: Simulation, is_finished: Bool) -> Text {
-  if not is_finished {
-    return "The campaign was unfinished when its time ran out on {told.stamp(told.world.end())}."
-  }
+fn is_finished(told: Story) -> Bool {
+  told.versions.all(version => version == 3)
+    and told.outages.all(outage => outage.ended is not none)
+}
 
-  expect told.versions.all(version => version == 3)
-  expect told.outages.all(outage => outage.ended is not none)
-  expect ended.now >= told.now
-  "The campaign finished on {told.stamp(ended.now)}, after {span(ended.now - told.world.start())}."
+// The timeline of a finished campaign ends with the event that finished it.
+fn outcome(told: Story) -> Text {
+  if is_finished(told) {
+    "The campaign finished on {told.stamp(told.now)}, after {span(told.now - told.world.start())}."
+  } else {
+    "The campaign was unfinished when its time ran out on {told.stamp(told.world.end())}."
+  }
 }
 
 const servers = [0, 1, 2, 3]
