@@ -41,7 +41,8 @@
 - After a retreat, a customer isn't moved for 12 hours.
 - A failed reinstall leaves a machine blank until it's reinstalled again.
 - An empty server is only reinstalled when somebody needs it. Once every customer has the last
-  version, the rest get it too, and then the campaign is finished.
+  version, the rest get it too. The campaign is finished as soon as they have it, whether or not the
+  controller has heard.
 - A freeze ties up a machine if the machine is nearly empty, isn't on the last version, and holds a
   customer whose next usable window the freeze takes away. That counts until the freeze ends or the
   machine fills up again.

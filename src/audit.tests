@@ -95,7 +95,7 @@ fn finishes_with_one_spare(world: World, faults: Faults = Faults {}) -> Bool {
   for edit customer in file.customers { customer.windows.push("Sun 10:00-14:00") }
 
   campaign = file.to_campaign()
-  simulation.run(campaign, faults).controller.is_done(campaign)
+  simulation.run(campaign, faults).is_finished()
 }
 
 test "with servers of one size, one spare is enough" (world: World, failures: Chance) {

@@ -28,11 +28,6 @@ pub fn Controller.new(campaign: Campaign) -> Controller {
 
 pub fn Controller.next_wake(self) -> Minute { min(@next_plan, @next_retry else @next_plan) }
 
-pub fn Controller.is_done(self, campaign: Campaign) -> Bool {
-  @fleet.servers.items.all(view => view == ServerView { version: campaign.target() })
-    and @fleet.has_everyone_arrived(campaign)
-}
-
 pub fn Controller.wake(edit self, campaign: Campaign, now: Minute) -> Turn {
   var turn = Turn {}
   if @next_retry is some(due) and due <= now {

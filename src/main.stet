@@ -51,7 +51,7 @@ fn run(file: cli.FileOrDash, options: Run) -> u8 {
   }
 
   Console.print(summary.summarize(ended).trim_end())
-  if ended.controller.is_done(campaign) { 0 } else { unfinished }
+  if ended.is_finished() { 0 } else { unfinished }
 }
 
 fn perform(command: Command) -> u8 {

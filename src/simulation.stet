@@ -56,9 +56,15 @@ pub fn run(campaign: Campaign, faults: Faults = Faults {}, seed: Int = 1) -> Sim
   simulation
 }
 
-// Lets the next thing happen. Returns false once the campaign is done or its time is up.
+// Every server has the last version, and no move is under way. The controller may not know it yet.
+pub fn Simulation.is_finished(self) -> Bool {
+  @hosts.items.all(host => host.version() == @campaign.target())
+    and @hosts.items.all(host => host.rooms.all((_, room) => room.stay is :living))
+}
+
+// Lets the next thing happen. Returns false once the campaign is finished or its time is up.
 pub fn Simulation.step(edit self) -> Bool {
-  if @controller.is_done(@campaign) { return false }
+  if @is_finished() { return false }
 
   wake = if @down.has(:controller) { Int.max_value() } else { max(@now, @controller.next_wake()) }
   next = min(wake, @pending.peek()?.at else wake)

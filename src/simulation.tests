@@ -12,7 +12,7 @@ fn versions_visited(simulation: Simulation, name: Str) -> List<Text> {
 
 test "one spare is enough to take everyone through the required version" {
   simulation = run(small())
-  expect simulation.controller.is_done(simulation.campaign)
+  expect simulation.is_finished()
   expect versions_visited(simulation, each("Acme", "Bakery", "Tax Office")) == ["8.0", "9.0"]
   expect simulation.hosts.items.all(host => host.version() == simulation.campaign.target())
 }
@@ -33,7 +33,7 @@ test "a campaign finishes on a bad network" (seed: u8) {
   }
 
   simulation = run(small([("2027-03-31", "2027-12-31")]), faults, seed)
-  expect simulation.controller.is_done(simulation.campaign)
+  expect simulation.is_finished()
   expect versions_visited(simulation, "Acme") == ["8.0", "9.0"]
 }
 
@@ -50,7 +50,7 @@ test "a campaign finishes despite failed conversions and crashes" (seed: u8) {
   }
 
   simulation = run(small([("2027-03-31", "2028-12-31")]), faults, seed)
-  expect simulation.controller.is_done(simulation.campaign)
+  expect simulation.is_finished()
   expect versions_visited(simulation, "Acme") == ["8.0", "9.0"]
   expect simulation.timeline.any(entry => entry.event is :crashed(:controller))
 }

@@ -29,7 +29,7 @@ fn section(title: Str, rows: [List<Text>], alignments: [unicode.Align] = []) -> 
 fn outcome(simulation: Simulation) -> Text {
   campaign = simulation.campaign
   when = timestamp(campaign, simulation.now)
-  if simulation.controller.is_done(campaign) {
+  if simulation.is_finished() {
     "The campaign finished on {when}, after {duration(simulation.now - campaign.start)}.\n"
   } else {
     "The campaign was unfinished when its time ran out on {when}.\n"
