@@ -1,5 +1,5 @@
 import ./campaign { CustomerId }
-import ./fixtures { customer_id, small }
+import ./fixtures { customer_id, lone, small }
 
 fn versions_visited(simulation: Simulation, name: Str) -> List<Text> {
   customer = customer_id(simulation.campaign, name)
@@ -23,6 +23,20 @@ test "a window that fits exactly is used, and one that's a minute short isn't" {
   simulation = run(small([("22:00-04:00", "22:00-00:59")]))
   expect versions_visited(simulation, "Acme").is_empty()
   expect simulation.now == simulation.campaign.end
+}
+
+// The spare is reinstalled by 02:00, and the move and its retreat take until 03:30.
+test "so is one that's already open when a spare is ready" {
+  window = each("Mon 02:00-03:30", "Mon 01:00-03:30")
+  spare = (`"version": "2"`, `"version": "1"`)
+  campaign = lone([], [spare, ("Sat 22:00-06:00", window), ("03-31", "03-07")])
+  expect versions_visited(run(campaign), "Solo") == ["2"]
+}
+
+// Tax Office's first move ends at 01:30, and its second needs another 45 minutes.
+test "a window that fits two moves exactly is used for both" {
+  simulation = run(small([("01:00-03:00", "01:00-02:15"), ("2027-03-31", "2027-03-16")]))
+  expect versions_visited(simulation, "Tax Office") == ["8.0", "9.0"]
 }
 
 test "a campaign finishes on a bad network" (seed: u8) {
