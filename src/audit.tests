@@ -85,6 +85,37 @@ test "a customer's calendar permits just the minutes that its file does" (
   }
 }
 
+// The campaign's only customer is online, and a server on its next version has room for it.
+fn has_room_waiting(world: World, simulation: Simulation) -> Bool {
+  hosts = simulation.hosts.items
+  id = CustomerId.at(simulation.campaign.customers, 0)
+  home = hosts.first_where(host => host.stay(id) == :living) else return false
+  var stop = Int(home.version() else panic("a customer lives on a blank server")) + 1
+  while stop < 3 and not world.is_required[stop] { stop += 1 }
+
+  hosts.any(host => {
+    host.version().map(version => Int(version)) == stop
+      and world.capacity(Int(host.id)) >= world.tenants[0].size
+  })
+}
+
+test "without faults, a lone customer passes up no minute at which it could move on" (
+  surroundings: World,
+  tenant: Tenant,
+) {
+  set_time_limit(120s)
+  world = World { ..surroundings, tenants: [tenant] }
+  diary = world.diary(tenant)
+  var simulation = Simulation(world.campaign(), Faults {}, 1), is_running = true
+  while is_running {
+    since = simulation.now
+    could_move = has_room_waiting(world, simulation)
+    is_running = simulation.step()
+    if not could_move { continue }
+    for minute in since..simulation.now { expect diary.time_left(minute) < tenant.needs() }
+  }
+}
+
 // Moving one whole server at a time would always finish this campaign.
 fn finishes_with_one_spare(world: World, faults: Faults = Faults {}) -> Bool {
   var file = world.file()
