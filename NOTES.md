@@ -52,7 +52,7 @@
   version that it may move to, or is empty. An empty one may have to be reinstalled first.
 - If several freezes cover the first time at which the move would fit, the one that ends last is
   blamed.
-- The controller looks for such freezes whenever it plans: a minute after news, when a move is due,
-  and every midnight. It notices none while it's down.
+- The controller looks for such freezes whenever it plans: when news comes, when a move is due, and
+  every midnight, but at most once a minute. It notices none while it's down.
 - A freeze is given as the reason that a customer is left behind if it took away a usable window,
   and left it no other before the campaign ended. Its machine needn't be nearly empty.

@@ -15,11 +15,11 @@ The first run prints this, among other things:
 
     Mon 2027-03-01 14:00  Bakery leaves birch (7.1) for cedar (8.0), with 2h of its window left
     Mon 2027-03-01 15:00  Bakery is online on cedar (8.0)
-    Mon 2027-03-01 15:01  birch is nearly empty, but Tax Office is frozen from 2027-03-01 to 2027-03-15
+    Mon 2027-03-01 15:00  birch is nearly empty, but Tax Office is frozen from 2027-03-01 to 2027-03-15
 
     Freezes that tied up nearly empty machines:
       customer    freeze                    server  down to    tied up for
-      Tax Office  2027-03-01 to 2027-03-15  birch   10 of 100  14d 8h 59m
+      Tax Office  2027-03-01 to 2027-03-15  birch   10 of 100  14d 9h
 
 The same file and seed always give the same run, and `--no-faults` shows the run without its faults.
 The exit code is 0 if the campaign finished, 1 if its time ran out, and 2 for bad input.

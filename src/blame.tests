@@ -89,26 +89,15 @@ fn Model.offers(self, simulation: Simulation, id: CustomerId) -> List<Minute> {
     if load > 0 {
       if version is some(running) and current <= running <= stop { offers.push(simulation.now) }
     } else if version != stop {
-      offers.push(@first_order(id, simulation.now, simulation.now + @world.reinstall_time()))
+      offers.push(simulation.now + @world.reinstall_time())
     } else if simulation.controller.fleet.servers[server].reinstall is some(order) {
-      ordered = @reinstalls_ordered[order.number]
-      offers.push(@first_order(id, simulation.now, ordered + @world.reinstall_time()))
+      offers.push(@reinstalls_ordered[order.number] + @world.reinstall_time())
     } else {
       offers.push(simulation.now)
     }
   }
 
   offers
-}
-
-fn Model.first_order(self, id: CustomerId, now: Minute, installed: Minute) -> Minute {
-  if installed <= now { return now }
-  needs = @world.tenants[Int(id)].needs()
-  opening = first_minute(max(now, installed / 1440 * 1440), @world.end(), minute => {
-    @diaries[Int(id)].window_left(minute) >= needs
-  })
-
-  if installed % 1440 == 0 or opening == installed { installed } else { installed + 1 }
 }
 
 fn Model.costly_freeze(self, simulation: Simulation, id: CustomerId) -> Freeze? {
@@ -210,7 +199,7 @@ test "they still are, whatever goes wrong" (world: World, weather: Weather, seed
 }
 
 // The model would agree with a controller that seldom looked.
-test "freezes are checked every midnight, and a minute after a customer or a server settles" (
+test "freezes are checked every midnight, and whenever a customer or a server settles" (
   world: World,
 ) {
   set_time_limit(120s)
@@ -221,7 +210,7 @@ test "freezes are checked every midnight, and a minute after a customer or a ser
   for at in world.start()..simulation.now by 1440 { expect checks.has(at) }
   for entry in simulation.timeline {
     if entry.event is :released(_) | :reinstalled(_) and entry.at < simulation.now {
-      expect checks.has(entry.at + 1) or checks.has(entry.at)
+      expect checks.has(entry.at)
     }
   }
 }

@@ -6,7 +6,7 @@ import ./campaign { Campaign }
 import ./fleet { Fleet, ServerView }
 import ./holdups { Holdup, Holdups }
 import ./planner { Trip }
-import ./protocol { Message, Move, Reinstall, Verdict, reaction_minutes, retry_minutes }
+import ./protocol { Message, Move, Reinstall, Verdict, retry_minutes }
 
 // A customer that had to retreat is left in peace for this long.
 const rest_minutes = 12 * hour
@@ -18,6 +18,7 @@ pub type Controller {
   pub readonly fleet: Fleet,
   pub readonly holdups: Holdups,
   orders_given: Int = 0,
+  last_plan: Minute? = none,
   next_plan: Minute,
   next_retry: Minute? = none,
 }
@@ -36,6 +37,7 @@ pub fn Controller.wake(edit self, campaign: Campaign, now: Minute) -> Turn {
   }
 
   if @next_plan <= now {
+    @last_plan = now
     turn.messages.append(@follow_plan(campaign, now))
     turn.new_holdups = @holdups.update(campaign, @fleet, now)
   }
@@ -109,7 +111,8 @@ pub fn Controller.receive(edit self, now: Minute, message: Message) {
     }
   }
 
-  @next_plan = min(@next_plan, now + reaction_minutes)
+  // It plans at most once a minute, so that an order that's refused at once isn't given forever.
+  @next_plan = min(@next_plan, if @last_plan == now { now + 1 } else { now })
 }
 
 fn Controller.close_move(edit self, now: Minute, move: Move, verdict: Verdict) {

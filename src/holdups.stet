@@ -1,9 +1,8 @@
 // Finds the customers whose freezes are tying up nearly empty machines, and counts for how long.
-import ./calendar { Freeze, Minute, day }
-import ./campaign { Campaign, Customer, CustomerId, ServerId }
+import ./calendar { Freeze, Minute }
+import ./campaign { Campaign, CustomerId, ServerId }
 import ./fleet { Fleet, Loads }
 import ./holdups_spec { costs_a_window, could_take, has_somewhere_to_go, is_fair }
-import ./protocol { reaction_minutes }
 
 pub data Holdup { customer: CustomerId, server: ServerId, freeze: Freeze }
 
@@ -157,18 +156,5 @@ fn room_ready_at(
     soonest = min(installed, soonest else installed)
   }
 
-  first_order_after(try soonest, customer, now)
-}
-
-// The controller takes a minute to act on a reinstall, unless it's due to plan just then. It is at
-// midnight, and when the customer's first window of the day opens.
-fn first_order_after(installed: Minute, customer: Customer, now: Minute) -> Minute {
-  midnight = installed - installed.floor_mod(day)
-  opening =
-    customer.calendar.next_start_ignoring_freezes(max(now, midnight), customer.minutes_needed())
-  if installed == midnight or opening == installed {
-    installed
-  } else {
-    installed + reaction_minutes
-  }
+  soonest
 }

@@ -14,8 +14,8 @@ fn holdups_with(changes: [(Str, Str)]) -> List<(Text, Text, Int, Int)> {
   })
 }
 
-// Bakery leaves birch at 15:00 on the first day, and the controller notices a minute later.
-const until_the_16th = (15 * day - 15 * hour - 1) / hour
+// Bakery leaves birch at 15:00 on the first day.
+const until_the_16th = 15 * 24 - 15
 
 test "a holdup runs from when the server is nearly empty until the freeze ends" {
   expect holdups_with([]) == [("Tax Office", "birch", 10, until_the_16th)]
@@ -114,11 +114,11 @@ test "room on a server that's in use counts only if the customer may take its ve
   expect blamed(campaign).is_empty() == (version is "0" | "3")
 }
 
-// The spare is reinstalled by 02:00, and the controller could order a move a minute later.
+// The spare is reinstalled by 02:00.
 test "a freeze isn't blamed for a window that closes before a spare could be ready" {
   spare = (`"version": "2"`, `"version": "1"`)
-  expect blamed(lone([(1, 1)], [spare, ("Sat 22:00-06:00", "daily 00:00-03:30")])).is_empty()
-  expect blamed(lone([(1, 1)], [spare, ("Sat 22:00-06:00", "daily 00:00-03:31")]))
+  expect blamed(lone([(1, 1)], [spare, ("Sat 22:00-06:00", "daily 00:00-03:29")])).is_empty()
+  expect blamed(lone([(1, 1)], [spare, ("Sat 22:00-06:00", "daily 00:00-03:30")]))
     == ["2027-03-01 to 2027-03-01: 1d"]
 }
 

@@ -15,9 +15,6 @@ import ./campaign { CustomerId, ServerId, VersionId }
 // A node that's waiting for an answer asks again this often.
 pub const retry_minutes = 5
 
-// The controller waits this long after news, so that one plan answers all that comes in together.
-pub const reaction_minutes = 1
-
 // `number` tells one attempt from the next. `version` is what the destination has to be running.
 pub data Move {
   number: Int,
