@@ -45,7 +45,7 @@ test "a freeze that only covers the customer's window is blamed while it waits f
   expect holdups_with(changes).map(holdup => holdup.0) == ["Tax Office"]
 }
 
-test "a server that already has the last version isn't tied up" {
+test "a server on the last version that nobody needs isn't tied up" {
   changes = [(`"version": "7.1"`, `"version": "9.0"`), (`"size": 30`, `"size": 1`)]
   expect holdups_with(changes).is_empty()
 }
@@ -54,6 +54,26 @@ fn blamed(campaign: Campaign, faults: Faults = Faults {}) -> List<Text> {
   run(campaign, faults)
     .tallies()
     .map((holdup, tally) => "{freeze_dates(holdup.freeze)}: {duration(tally.minutes)}")
+}
+
+// Solo already has the last version, and could make way by moving to b, which is too small for Big.
+fn in_the_way(freezes: [(Int, Int)], changes: [(Str, Str)] = []) -> Campaign {
+  big = `{"name": "Big", "size": 95, "server": "c", `
+    + `"move_minutes": 1, "retreat_minutes": 1, "windows": ["Sun 12:00-13:00"]},`
+  customers = "\"customers\": [{big}"
+  scene: List<(Str, Str)> = [
+    (`"version": "1"},`, `"version": "2"}, {"name": "c", "capacity": 95, "version": "1"},`),
+    (`"b", "capacity": 100`, `"b", "capacity": 10`),
+    (`"customers": [`, customers),
+  ]
+
+  lone(freezes, scene + changes)
+}
+
+test "a machine on the last version is tied up if another customer is waiting for it" {
+  delay = run(in_the_way([(1, 20)])).now - run(in_the_way([])).now
+  expect delay == 14 * day
+  expect blamed(in_the_way([(1, 20)])) == ["2027-03-01 to 2027-03-20: 20d"]
 }
 
 test "a freeze isn't blamed for a window that comes after the campaign" {
