@@ -216,10 +216,24 @@ test "freezes are checked every midnight, and whenever a customer or a server se
 }
 
 fn first_departure(simulation: Simulation) -> Minute? {
-  simulation.timeline.first_where(entry => entry.event is :move_started(_, _, _))?.at
+  simulation.timeline.first_where(entry => {
+    entry.event is :move_started(move, _, _) and Int(move.customer) == 0
+  })?.at
 }
 
-// This doesn't use the model. It runs the campaign again, without the freezes.
+// This doesn't use the model. It runs the campaign again, without the first customer's freezes.
+fn would_have_left_sooner(world: World) -> Bool {
+  var thawed = copy world
+  thawed.tenants[0].freezes = []
+  could = first_departure(simulation.run(thawed.campaign())) else return false
+  did = first_departure(simulation.run(world.campaign())) else return true
+  did - could >= min(world.diary(world.tenants[0]).window_left(could), 1440)
+}
+
+fn is_anyone_blamed(world: World) -> Bool {
+  not simulation.run(world.campaign()).tallies().is_empty()
+}
+
 test "a lone customer is blamed just if it would have left in an earlier window" (
   surroundings: World,
   tenant: Tenant,
@@ -232,14 +246,26 @@ test "a lone customer is blamed just if it would have left in an earlier window"
     tenants: [tenant],
   }
 
-  frozen = simulation.run(world.campaign())
-  thawed = simulation.run(World { ..world, tenants: [Tenant { ..tenant, freezes: [] }] }.campaign())
+  expect is_anyone_blamed(world) == would_have_left_sooner(world)
+}
 
-  is_window_lost = match (first_departure(thawed), first_departure(frozen)) {
-    (none, _) => false
-    (some(_), none) => true
-    (some(could), some(did)) => did - could >= min(world.diary(tenant).window_left(could), 1440)
+// The neighbor is too large for the spares, so its only way forward is the first customer's
+// machine.
+test "on any version, a customer is blamed if it would have made way for a neighbor sooner" (
+  surroundings: World,
+  tenant: Tenant,
+  neighbor: Tenant,
+) {
+  set_time_limit(120s)
+  var world = World {
+    ..surroundings,
+    nearly_empty_percent: 100,
+    tenants: [
+      Tenant { ..tenant, server: 0, size: 2 },
+      Tenant { ..neighbor, server: 1, size: 10, freezes: [] },
+    ],
   }
 
-  expect frozen.tallies().is_empty() != is_window_lost
+  for server, room in [9, 1, 2, 2] { world.servers[server].extra_room = room }
+  if would_have_left_sooner(world) { expect is_anyone_blamed(world) }
 }
