@@ -43,9 +43,10 @@
 - An empty server is only reinstalled when somebody needs it. Once every customer has the last
   version, the rest get it too. The campaign is finished as soon as they have it, whether or not the
   controller has heard.
-- A freeze ties up a machine if the machine is nearly empty, isn't on the last version, and holds a
-  customer whose next usable window the freeze takes away. That counts until the freeze ends or the
-  machine fills up again.
+- A freeze ties up a machine if the machine is nearly empty, and holds a customer whose next usable
+  window the freeze takes away. That counts until the freeze ends or the machine fills up again.
+- A machine on the last version is only tied up while the planner would empty it, to make room for
+  another customer, if nobody on it had a freeze.
 - A window is usable if the move and its retreat fit in it before the campaign ends, and after the
   customer has rested and has somewhere to go.
 - A customer has somewhere to go if another server has room for it, and either is in use on a

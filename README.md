@@ -73,14 +73,16 @@ the simulator that delivers the messages. Servers that refused every order would
 
 These hold whenever the controller first blames a freeze for tying up a machine, going by its own
 picture of the servers, which can lag behind:
-- The customer is on that machine, which is nearly empty and isn't on the last version.
+- The customer is on that machine, which is nearly empty. If the machine has the last version, it's
+  large enough for some customer that doesn't.
 - Another server has room for the customer, and is empty or runs a version that it may move to.
 - The freeze is the customer's own, and covers a time at which its move and retreat would have fit
   its windows, after any rest and before the campaign ends.
 - The customer can't move later in that window, unless it's a day or more later, or at any other
   time before the freeze ends.
 
-That a spare could have been reinstalled in time for the window is only tested.
+That a spare could have been reinstalled in time for the window, and that a machine on the last
+version would really have been emptied, are only tested.
 
 It's also proved that the calendar finds the first time at which a move fits, whenever there is one,
 and that the version that the planner aims for skips no required one.

@@ -3,6 +3,7 @@ import ./calendar { Freeze, Minute }
 import ./campaign { CustomerId, ServerId }
 import ./faults { Faults }
 import ./holdups { Holdup, Tally }
+import ./planner
 import ./simulation { Simulation }
 import ./worlds { Diary, Tenant, Weather, World, midnight }
 
@@ -36,7 +37,7 @@ fn Model.look(edit self, simulation: Simulation) {
   before = replace(edit @holding, Map())
   for id: CustomerId, _ in simulation.campaign.customers {
     view = simulation.controller.fleet.customers[id]
-    if view.move is not none or version_on(simulation, view.home) == 3 { continue }
+    if view.move is not none { continue }
     costly = @costly_freeze(simulation, id)
     if costly is some(freeze) { @last_losses[id] = freeze }
 
@@ -47,11 +48,27 @@ fn Model.look(edit self, simulation: Simulation) {
       else => Holdup { customer: id, server: view.home, freeze: costly else continue }
     }
 
+    if version_on(simulation, view.home) == 3 and not @would_be_drained(simulation, view.home) {
+      continue
+    }
+
     @holding[id] = holdup
     if not @tallies.has(holdup) { @first_seen.push((simulation.now, holdup)) }
     edit tally = @tallies.get_or_insert(holdup, Tally { lowest_load: load })
     if load < tally.lowest_load { tally.lowest_load = load }
   }
+}
+
+// The rule is about what the planner would do, so this asks the real one.
+fn Model.would_be_drained(self, simulation: Simulation, server: ServerId) -> Bool {
+  fleet = simulation.controller.fleet
+  var thawed = copy @world
+  for place, view in fleet.customers.items {
+    if view.home == server { thawed.tenants[place].freezes = [] }
+  }
+
+  planner.plan(thawed.campaign(), fleet, simulation.now).trips
+    .any(trip => fleet.customers[trip.customer].home == server)
 }
 
 fn is_nearly_empty(world: World, server: ServerId, load: Int) -> Bool {
@@ -75,7 +92,7 @@ fn Model.load(self, simulation: Simulation, server: ServerId) -> Int {
 fn Model.offers(self, simulation: Simulation, id: CustomerId) -> List<Minute> {
   home = simulation.controller.fleet.customers[id].home
   current = version_on(simulation, home) else panic("a home has a version")
-  var stop = current + 1
+  var stop = min(current + 1, 3)
   while stop < 3 and not @world.is_required[stop] { stop += 1 }
 
   var offers = List<Minute>()
@@ -143,7 +160,9 @@ fn expect_true_of_servers(world: World, simulation: Simulation, holdup: Holdup) 
   host = simulation.hosts[holdup.server]
   expect host.stay(holdup.customer) == :living
   expect is_nearly_empty(world, holdup.server, host.load())
-  expect host.version() is some(version) and Int(version) < 3
+  expect simulation.hosts.items.any(each => {
+    not each.rooms.is_empty() and each.version() is some(version) and Int(version) < 3
+  })
 
   size = world.tenants[Int(holdup.customer)].size
   expect simulation.hosts.items.any(other => {

@@ -2,7 +2,10 @@
 import ./calendar { Freeze, Minute }
 import ./campaign { Campaign, CustomerId, ServerId }
 import ./fleet { Fleet, Loads }
-import ./holdups_spec { costs_a_window, could_take, has_somewhere_to_go, is_fair }
+import ./holdups_spec {
+  costs_a_window, could_take, has_somewhere_to_go, is_fair, is_worth_emptying,
+}
+import ./planner
 
 pub data Holdup { customer: CustomerId, server: ServerId, freeze: Freeze }
 
@@ -64,12 +67,13 @@ pub fn Holdups.update(edit self, campaign: Campaign, fleet: Fleet, now: Minute) 
     }
 
     view = fleet.customers[id]
-    if view.move is not none or fleet.version_of(id) == campaign.target() { continue }
+    if view.move is not none { continue }
     costly = costly_freeze(campaign, fleet, loads, id, now)
     if costly is some(freeze) { @last_losses[id] = freeze }
 
     if not is_nearly_empty(campaign, view.home, loads[view.home]) { continue }
     freeze = @ongoing_freeze(id, view.home, now) else costly else continue
+    if not is_wanted_empty(campaign, fleet, view.home, now) { continue }
     found.push(Holdup { customer: id, server: view.home, freeze })
   }
 
@@ -90,6 +94,21 @@ pub fn Holdups.update(edit self, campaign: Campaign, fleet: Fleet, now: Minute) 
 
 fn is_nearly_empty(campaign: Campaign, server: ServerId, load: Int) -> Bool {
   load * 100 <= campaign.servers[server].capacity * campaign.nearly_empty_percent
+}
+
+// A machine on the last version is only emptied to make room for a customer that's behind.
+fn is_wanted_empty(campaign: Campaign, fleet: Fleet, server: ServerId, now: Minute) -> Bool {
+  claim if result { is_worth_emptying(campaign, fleet, server) }
+
+  if fleet.servers[server].version != campaign.target() { return true }
+  for id: CustomerId, customer in campaign.customers {
+    is_behind = fleet.version_of(id) != campaign.target()
+    if is_behind and customer.size <= campaign.servers[server].capacity {
+      return planner.would_drain_without_freezes(campaign, fleet, server, now)
+    }
+  }
+
+  false
 }
 
 // Once a freeze has cost a customer a window, it's to blame until it ends.

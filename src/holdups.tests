@@ -76,6 +76,16 @@ test "a machine on the last version is tied up if another customer is waiting fo
   expect blamed(in_the_way([(1, 20)])) == ["2027-03-01 to 2027-03-20: 20d"]
 }
 
+test "it isn't if that customer is too large for it, can't move, or has room already" {
+  change = each(
+    (`"a", "capacity": 100`, `"a", "capacity": 94`),
+    (`["Sun 12:00-13:00"]`, "[]"),
+    (`"size": 95`, `"size": 90`),
+  )
+
+  expect blamed(in_the_way([(1, 20)], [change])).is_empty()
+}
+
 test "a freeze isn't blamed for a window that comes after the campaign" {
   expect blamed(lone([(6, 31)], [("03-31", "03-05")])).is_empty()
   expect blamed(lone([(1, 31)], [("03-31", "03-05")])).is_empty()

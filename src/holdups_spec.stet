@@ -54,6 +54,22 @@ pub spec fn costs_a_window(
     }
 }
 
+spec fn is_outdated(campaign: Campaign, fleet: Fleet, server: ServerId) -> Bool {
+  fleet.servers.get(server)?.version.map(version => Int(version)) != campaign.versions.size - 1
+}
+
+// The machine isn't on the last version, or it could hold a customer that isn't.
+pub spec fn is_worth_emptying(campaign: Campaign, fleet: Fleet, server: ServerId) -> Bool {
+  if is_outdated(campaign, fleet, server) { return true }
+  machine = campaign.servers.get(Int(server)) else return false
+  any id: CustomerId {
+    campaign.customers.get(Int(id)) is some(customer)
+      and fleet.customers.get(id) is some(view)
+      and is_outdated(campaign, fleet, view.home)
+      and customer.size <= machine.capacity
+  }
+}
+
 pub spec fn is_fair(
   campaign: Campaign,
   fleet: Fleet,
@@ -64,10 +80,9 @@ pub spec fn is_fair(
   view = fleet.customers.get(holdup.customer) else return false
   machine = campaign.servers.get(Int(holdup.server)) else return false
   load = loads.get(holdup.server) else return false
-  version = fleet.servers.get(holdup.server)?.version else return false
   view.home == holdup.server
     and view.move is none
-    and Int(version) != campaign.versions.size - 1
+    and is_worth_emptying(campaign, fleet, holdup.server)
     and load * 100 <= machine.capacity * campaign.nearly_empty_percent
     and has_somewhere_to_go(campaign, fleet, loads, holdup.customer)
     and costs_a_window(campaign, fleet, holdup.customer, holdup.freeze, now)

@@ -60,6 +60,21 @@ pub fn plan(campaign: Campaign, fleet: Fleet, now: Minute) -> Plan {
   Plan { trips, reinstalls }
 }
 
+// Returns whether the plan would move anyone off the server, if nobody there had a freeze.
+pub fn would_drain_without_freezes(
+  campaign: Campaign,
+  fleet: Fleet,
+  server: ServerId,
+  now: Minute,
+) -> Bool {
+  var thawed = copy campaign
+  for id: CustomerId, _ in campaign.customers {
+    if fleet.customers[id].home == server { thawed.customers[id].calendar.freezes = [] }
+  }
+
+  plan(thawed, fleet, now).trips.any(trip => fleet.customers[trip.customer].home == server)
+}
+
 fn find_slots(campaign: Campaign, fleet: Fleet) -> Slots {
   loads = fleet.loads(campaign)
   var slots = Slots.new()

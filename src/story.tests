@@ -247,7 +247,8 @@ fn Story.go_blank(edit self, server: Int, cause: Str) -> Text {
 
 fn Story.complain(edit self, customer: Int, freeze: Str) -> Text {
   server = @homes[customer]
-  expect @is_online(customer) and @version(server) < 3 and not @down.has("controller")
+  expect @is_online(customer) and not @down.has("controller")
+  expect @homes.any(home => @version(home) < 3)
   expect @load(server) * 100 <= @world.capacity(server) * @world.nearly_empty_percent
   expect @world.tenants[customer].frozen_days()
     .any(((first, last)) => { freeze == "{date(first)} to {date(last)}" })
