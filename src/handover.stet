@@ -71,6 +71,10 @@ pub fn Cluster.step(edit self, now: Minute, id: ServerId, input: Input) {
       and @campaign.skips_nothing(earlier, later)
   }
 
+  prove every customer, home in @homes { version_at(@hosts, home) is not none } by {
+    a_home_keeps_its_room(self, customer, home)
+  }
+
   if not input.is_for(id) or not is_possible(@sent, input) { return }
   spec was = self
   var host = copy @hosts.get(id) else return

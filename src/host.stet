@@ -4,6 +4,7 @@ import ./calendar { Minute }
 import ./campaign { Amount, Campaign, Customer, CustomerId, ServerId, VersionId }
 import ./host_spec {
   changes_no_move, changes_only, is_honest, is_legal_change, is_on_course, leaves_time_to_retreat,
+  tracks_reinstall,
 }
 import ./protocol { Failure, Message, Move, Reinstall, Verdict, retry_minutes }
 import ./timeline { Event }
@@ -158,6 +159,17 @@ pub fn Host.handle(edit self, campaign: Campaign, now: Minute, input: Input) -> 
   claim if @system != old @system or result.job is some(:install(_)) {
     (old @rooms).is_empty() and @rooms.is_empty()
   }
+
+  claim tracks_reinstall(input, old self, self, result.job)
+
+  // A transfer starts only if its estimate fits before the deadline, and is given up then.
+  claim if result.job is some(:transfer(move)) {
+    input is :message(:transfer(_, deadline))
+      and now + campaign.customer(move.customer).move_minutes <= deadline
+      and result.alarm == (deadline, move)
+  }
+
+  claim if input is :alarm(move) and move.to == @id { @stay(move.customer) != :arriving(move) }
 
   // What the other servers rely on, as src/handover.stet shows.
   claim @id == old @id

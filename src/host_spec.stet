@@ -1,7 +1,7 @@
 // The terms in which a server's claims are written.
 import ./calendar { Minute }
 import ./campaign { Campaign, Customer, CustomerId }
-import ./host { Host, Input }
+import ./host { Host, Input, Job }
 import ./protocol { Message, Move }
 
 pub spec fn leaves_time_to_retreat(customer: Customer, now: Minute, deadline: Minute) -> Bool {
@@ -45,7 +45,8 @@ pub spec fn is_legal_change(move: Move, input: Input, before: Host, after: Host)
   verdict = after.verdicts.get(move)
   if verdict != before.verdicts.get(move) {
     return move.to == after.id and match verdict {
-      some(:arrived) => was == :arriving(move) and now == :living
+      some(:arrived) =>
+        was == :arriving(move) and now == :living and input is :job_done(:transfer(_))
       some(:failed(:refused)) if now == was =>
         before.verdicts.get(move) is none and was != :expected(move) and was != :arriving(move)
       some(:failed(_)) => (was == :expected(move) or was == :arriving(move)) and now is none
@@ -64,10 +65,24 @@ pub spec fn is_legal_change(move: Move, input: Input, before: Host, after: Host)
     (some(:away(last, _)), none) => last == move and input is :message(:verdict(_, :arrived))
     (some(:away(last, _)), some(:returning(_, _))) =>
       last == move and input is :message(:verdict(_, :failed(_)))
-    (some(:returning(_, _)), some(:living)) => true
+    (some(:returning(last, _)), some(:living)) => last == move and input is :job_done(:retreat(_))
     // This can't come up, since a customer is only arriving until there's a verdict.
     (some(:arriving(last)), _) => last == move and verdict is not none
     else => false
+  }
+}
+
+// A server is out of use from the start of a reinstall until that job ends, and has the new version
+// only if the job succeeded.
+pub spec fn tracks_reinstall(input: Input, before: Host, after: Host, job: Job?) -> Bool {
+  if job is some(:install(order)) {
+    return before.system is not :installing(_) and after.system == :installing(order)
+  }
+
+  after.system == match input {
+    :job_done(:install(order)) if before.system == :installing(order) => :running(order.version)
+    :job_failed(:install(order), _) if before.system == :installing(order) => :blank
+    else => before.system
   }
 }
 
