@@ -67,9 +67,16 @@ repeated or reordered, and whenever work fails or is cut short by a crash:
 - A server is reinstalled only while it holds no room for anybody, and the server on which a
   customer was last online keeps its room until the customer has come online elsewhere.
 - No customer is online on two servers at once.
+- A customer comes back online only when its transfer has succeeded or its retreat has ended, and a
+  server takes in nobody from the start of a reinstall until one has succeeded.
+- A transfer starts only if its estimate leaves time to retreat. The destination sets an alarm for
+  when only that time is left, and gives the transfer up if it rings.
+- A server that's given a new order, or the next step of a move, carries it out if these rules allow
+  it and there's time before the campaign ends.
 
 Those proofs stop at the servers' rules. They start from the campaign as it was read, and don't cover
-the simulator that delivers the messages. Servers that refused every order would also meet them.
+the simulator that delivers the messages, runs the jobs and rings the alarms. That a server picks up
+its work after a crash, and asks again for a lost answer, is only tested.
 
 These hold whenever the controller first blames a freeze for tying up a machine, going by its own
 picture of the servers, which can lag behind:

@@ -37,7 +37,11 @@ pub fn Customer.minutes_needed(self) -> Size { @move_minutes + @retreat_minutes 
 
 pub fn Campaign.customer(self, id: CustomerId) -> read Customer { @customers[id] }
 
-pub fn Campaign.target(self) -> VersionId { VersionId.at(@versions, @versions.size - 1) }
+pub fn Campaign.target(self) -> VersionId {
+  claim Int(result) == @versions.size - 1
+
+  VersionId.at(@versions, @versions.size - 1)
+}
 
 pub spec fn Campaign.first_home(self, id: CustomerId) -> ServerId? {
   (try @customers.get(Int(id))).first_home

@@ -3,8 +3,8 @@
 import ./calendar { Minute }
 import ./campaign { Amount, Campaign, Customer, CustomerId, ServerId, VersionId }
 import ./host_spec {
-  changes_no_move, changes_only, is_honest, is_legal_change, is_on_course, leaves_time_to_retreat,
-  tracks_reinstall,
+  changes_no_move, changes_only, does_its_part, is_honest, is_legal_change, is_on_course,
+  leaves_time_to_retreat, tracks_reinstall,
 }
 import ./protocol { Failure, Message, Move, Reinstall, Verdict, retry_minutes }
 import ./timeline { Event }
@@ -160,6 +160,7 @@ pub fn Host.handle(edit self, campaign: Campaign, now: Minute, input: Input) -> 
     (old @rooms).is_empty() and @rooms.is_empty()
   }
 
+  // Nobody is taken in until a reinstall has ended well.
   claim tracks_reinstall(input, old self, self, result.job)
 
   // A transfer starts only if its estimate fits before the deadline, and is given up then.
@@ -170,6 +171,9 @@ pub fn Host.handle(edit self, campaign: Campaign, now: Minute, input: Input) -> 
   }
 
   claim if input is :alarm(move) and move.to == @id { @stay(move.customer) != :arriving(move) }
+
+  // The claims above would also hold of a server that refused everything.
+  claim does_its_part(campaign, now, input, old self, self, result)
 
   // What the other servers rely on, as src/handover.stet shows.
   claim @id == old @id

@@ -1,7 +1,7 @@
 // The terms in which a server's claims are written.
 import ./calendar { Minute }
 import ./campaign { Campaign, Customer, CustomerId }
-import ./host { Host, Input, Job }
+import ./host { Host, Input, Job, Reaction }
 import ./protocol { Message, Move }
 
 pub spec fn leaves_time_to_retreat(customer: Customer, now: Minute, deadline: Minute) -> Bool {
@@ -84,6 +84,66 @@ pub spec fn tracks_reinstall(input: Input, before: Host, after: Host, job: Job?)
     :job_failed(:install(order), _) if before.system == :installing(order) => :blank
     else => before.system
   }
+}
+
+// A server takes each step of a move or a reinstall that the rules allow.
+pub spec fn does_its_part(
+  campaign: Campaign,
+  now: Minute,
+  input: Input,
+  before: Host,
+  after: Host,
+  reaction: Reaction,
+) -> Bool {
+  move = input.move() else {
+    :message(:reinstall(order)) = input else return true
+    is_free = before.rooms.is_empty() and before.system is not :installing(_)
+    return not is_free or order.number <= before.last_reinstall or reaction.job == :install(order)
+  }
+
+  customer = campaign.customers.get(Int(move.customer)) else return true
+  stay = after.stay(move.customer)
+  match (input, before.stay(move.customer)) {
+    (:message(:reserve(_)), none) if can_take(before, move, customer) =>
+      stay == :expected(move) and reaction.send == :reserved(move)
+    (:message(:reserved(_)), some(:living)) if can_send(campaign, now, before, move, customer) =>
+      stay is some(:away(_, deadline)) and reaction.send == :transfer(move, deadline)
+    (:message(:transfer(_, deadline)), some(:expected(current)))
+      if current == move
+        and not before.verdicts.has(move)
+        and now + customer.move_minutes <= deadline =>
+          stay == :arriving(move) and reaction.job == :transfer(move)
+    (:job_done(:transfer(_)), some(:arriving(current))) if current == move =>
+      stay == :living and reaction.send == :verdict(move, :arrived)
+    (:message(:verdict(_, :arrived)), some(:away(current, _))) if current == move =>
+      stay is none and reaction.send == :settled(move, :arrived)
+    (:message(:verdict(_, :failed(failure))), some(:away(current, _))) if current == move =>
+      stay == :returning(move, failure) and reaction.job == :retreat(move)
+    (:job_done(:retreat(_)), some(:returning(current, failure))) if current == move =>
+      stay == :living and reaction.send == :settled(move, :failed(failure))
+    else => true
+  }
+}
+
+spec fn can_take(host: Host, move: Move, customer: Customer) -> Bool {
+  not host.verdicts.has(move)
+    and host.system == :running(move.version)
+    and host.rooms.values().sum(room => room.size) + customer.size <= host.capacity
+}
+
+spec fn can_send(
+  campaign: Campaign,
+  now: Minute,
+  host: Host,
+  move: Move,
+  customer: Customer,
+) -> Bool {
+  end = now + customer.move_minutes + customer.retreat_minutes
+  not host.answered.has(move)
+    and host.system is :running(version)
+    and campaign.skips_nothing(version, move.version)
+    and end <= campaign.end
+    and customer.calendar.permits_all(now, end)
 }
 
 // A server only reports a verdict that it has recorded, or asks for a transfer that it's awaiting.
