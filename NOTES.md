@@ -3,9 +3,14 @@
 ## Open questions
 - **Is a "failed conversion" a machine's or a customer's?** Both are simulated. A reinstall can
   fail, and so can the transfer of a customer's data.
-- **What if a fault strikes late in a move?** A server that hears nothing can't tell a failed
-  transfer from a lost confirmation. It waits for the answer, even past the end of the window,
-  rather than risk running the customer in two places. The report lists every such overrun.
+- **May a fault keep a customer offline past its window?** It may, even into a freeze. A server that
+  hears nothing can't tell a failed transfer from a lost confirmation. It waits for the answer,
+  however early in the move the other server went down, rather than risk running the customer in
+  two places. The report lists every such overrun. The alternative is to retreat unasked at the
+  deadline, which gives up rule 5.
+- **Should the planner repack servers to get out of a stall?** It doesn't. It makes room only by
+  emptying a whole server, so it can say "there's no room" where moving one neighbor aside would
+  do. The alternative is a search, and more outages that gain their customers no version.
 - **How empty is "nearly empty"?** A quarter of the capacity or less, unless the campaign says
   otherwise.
 - **Does a freeze cost a chance if it only makes a move later in the same window?** Not unless it
@@ -13,7 +18,11 @@
   could never be blamed.
 - **Did a frozen customer have somewhere to go, if the room then went to someone else?** Yes. Room
   is judged while the customer waits for the window, since the planner passes over a frozen
-  customer. Nobody works out who would have got the room without the freeze.
+  customer. Nobody works out who would have got the room without the freeze. So a freeze can be
+  named though the room would have gone anyway, and isn't named if the room went before its machine
+  was nearly empty. The alternative is to run the campaign again without each freeze.
+- **Is a freeze to blame if a neighbor would keep the machine in use anyway?** Yes, even if that
+  neighbor can never move. The alternative is to name a freeze only if all the others could leave.
 - **Is "tied up for" the time that the machine waited, or the delay that the freeze caused?** The
   wait. It starts once the lost window is the customer's next, which may be before the freeze does.
 

@@ -76,7 +76,7 @@ repeated or reordered, and whenever work fails or is cut short by a crash:
 
 Those proofs stop at the servers' rules. They start from the campaign as it was read, and don't cover
 the simulator that delivers the messages, runs the jobs and rings the alarms. That a server picks up
-its work after a crash, and asks again for a lost answer, is only tested.
+its work after a crash, asks again for a lost answer and winds up a canceled move is only tested.
 
 These hold whenever the controller first blames a freeze for tying up a machine, going by its own
 picture of the servers, which can lag behind:
@@ -110,14 +110,16 @@ and times to the minute, and both windows and freezes may touch or overlap.
 - That every freeze that ties up a machine is named, for how long, and which freeze is given as the
   reason that a customer is left behind. These are compared with a slow model, with and without
   faults. A customer that's alone is also run again without its freezes, and has to be blamed just
-  if it then leaves in an earlier window ([blame.tests](src/blame.tests)).
+  if it then leaves in an earlier window. One that would have made way for a neighbor sooner has to
+  be blamed too ([blame.tests](src/blame.tests)).
 - Everything that's printed. The timeline is read back and checked against the rules
   ([story.tests](src/story.tests)), and the summary and the exit code have to follow from it
   ([report.tests](src/report.tests)). What the timeline doesn't show, such as the counts of messages
   and the length of a holdup, is compared with the simulator's own state.
-- That moves happen at all, and that a campaign finishes. It's tested that one spare is enough when
-  the servers are all of one size. The planner is a heuristic, and with no spare or mixed sizes it
-  can stall where a cleverer plan exists. The summary then says who has no room.
+- That the controller orders moves, and that a campaign finishes. It's tested that without faults a
+  lone customer leaves in the first minute that it has both room and time, and that one spare is
+  enough when the servers are all of one size. The planner is a heuristic, and with no spare or
+  mixed sizes it can stall where a cleverer plan exists. The summary then says who has no room.
 
-A fault late in a move can keep a customer offline past its window. The summary lists each time
-that it did.
+A crash, or a lost or late message, can keep a customer offline past its window, and into a freeze.
+The summary lists each time that it did.
