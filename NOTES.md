@@ -15,7 +15,7 @@
   otherwise.
 - **Does a freeze cost a chance if it only makes a move later in the same window?** Not unless it
   puts the move off by a day or more. Without that limit, a customer whose window never closes
-  could never be blamed.
+  could never be blamed. A shorter delay goes unnamed even if it costs a neighbor its last window.
 - **Did a frozen customer have somewhere to go, if the room then went to someone else?** Yes. Room
   is judged while the customer waits for the window, since the planner passes over a frozen
   customer. Nobody works out who would have got the room without the freeze. So a freeze can be

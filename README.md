@@ -110,8 +110,8 @@ and times to the minute, and both windows and freezes may touch or overlap.
 - That every freeze that ties up a machine is named, for how long, and which freeze is given as the
   reason that a customer is left behind. These are compared with a slow model, with and without
   faults. A customer that's alone is also run again without its freezes, and has to be blamed just
-  if it then leaves in an earlier window. One that would have made way for a neighbor sooner has to
-  be blamed too ([blame.tests](src/blame.tests)).
+  if it then leaves in an earlier window. One has to be blamed too if a freeze takes the window in
+  which it would have made way for a neighbor ([blame.tests](src/blame.tests)).
 - Everything that's printed. The timeline is read back and checked against the rules
   ([story.tests](src/story.tests)), and the summary and the exit code have to follow from it
   ([report.tests](src/report.tests)). What the timeline doesn't show, such as the counts of messages

@@ -5,7 +5,7 @@ import ./faults { Faults }
 import ./holdups { Holdup, Tally }
 import ./planner
 import ./simulation { Simulation }
-import ./worlds { Diary, Tenant, Weather, World, midnight }
+import ./worlds { Diary, FrozenDays, Hardware, Tenant, Weather, World, midnight }
 
 // The rules in NOTES.md, followed a minute at a time. Like the program, it looks at the
 // controller's picture whenever a plan is made.
@@ -241,10 +241,14 @@ fn first_departure(simulation: Simulation) -> Minute? {
 }
 
 // This doesn't use the model. It runs the campaign again, without the first customer's freezes.
-fn would_have_left_sooner(world: World) -> Bool {
+fn departure_without_freezes(world: World) -> Minute? {
   var thawed = copy world
   thawed.tenants[0].freezes = []
-  could = first_departure(simulation.run(thawed.campaign())) else return false
+  first_departure(simulation.run(thawed.campaign()))
+}
+
+fn would_have_left_sooner(world: World) -> Bool {
+  could = departure_without_freezes(world) else return false
   did = first_departure(simulation.run(world.campaign())) else return true
   did - could >= min(world.diary(world.tenants[0]).window_left(could), 1440)
 }
@@ -270,12 +274,7 @@ test "a lone customer is blamed just if it would have left in an earlier window"
 
 // The neighbor is too large for the spares, so its only way forward is the first customer's
 // machine.
-test "on any version, a customer is blamed if it would have made way for a neighbor sooner" (
-  surroundings: World,
-  tenant: Tenant,
-  neighbor: Tenant,
-) {
-  set_time_limit(120s)
+fn with_neighbor(surroundings: World, tenant: Tenant, neighbor: Tenant) -> World {
   var world = World {
     ..surroundings,
     nearly_empty_percent: 100,
@@ -286,5 +285,45 @@ test "on any version, a customer is blamed if it would have made way for a neigh
   }
 
   for server, room in [9, 1, 2, 2] { world.servers[server].extra_room = room }
-  if would_have_left_sooner(world) { expect is_anyone_blamed(world) }
+  world
+}
+
+test "on any version, a customer is blamed if a freeze takes the window in which it would make way" (
+  surroundings: World,
+  tenant: Tenant,
+  neighbor: Tenant,
+) {
+  set_time_limit(120s)
+  world = with_neighbor(surroundings, tenant, neighbor)
+  could = departure_without_freezes(world) else return
+  diary = world.diary(tenant)
+  too_late = could + min(diary.window_left(could), 1440)
+  if first_minute(could, too_late, at => diary.time_left(at) >= tenant.needs()) is none {
+    expect is_anyone_blamed(world)
+  }
+}
+
+// The customer could still move on Monday at 00:00, but the neighbor's last window closes then.
+// NOTES.md has this as an open question.
+test "it isn't for a delay within that window, even one that leaves the neighbor behind" {
+  tenant = Tenant {
+    size: 1,
+    server: 0,
+    move_minutes: 1,
+    retreat_minutes: 1,
+    periods: [:timed(:daily, (16, 0), (8, 2), none)],
+    freezes: [FrozenDays { first: 6, more: 0 }],
+  }
+
+  outdated = Hardware { version: 0, extra_room: 1 }
+  surroundings = World {
+    first_day: 6,
+    more_days: 1,
+    is_required: [false; 4],
+    servers: [Hardware { version: 3, extra_room: 1 }, outdated, outdated, outdated],
+    tenants: [],
+  }
+
+  world = with_neighbor(surroundings, tenant, Tenant { ..tenant, periods: [:all_day(:from(6, 0))] })
+  expect would_have_left_sooner(world) and not is_anyone_blamed(world)
 }
