@@ -1,42 +1,29 @@
 # Notes
 
 ## Open questions
-- **Is a "failed conversion" a machine's or a customer's?** Both are simulated. A reinstall can
-  fail, and so can the transfer of a customer's data.
-- **May a fault keep a customer offline past its window?** It may, even into a freeze. A server that
-  hears nothing can't tell a failed transfer from a lost confirmation. It waits for the answer,
-  however early in the move the other server went down, rather than risk running the customer in
-  two places. The report lists every such overrun. The alternative is to retreat unasked at the
-  deadline, which gives up rule 5.
-- **Should the planner repack servers to get out of a stall?** It doesn't. It makes room only by
-  emptying a whole server, so it can say "there's no room" where moving one neighbor aside would
-  do. The alternative is a search, and more outages that gain their customers no version.
-- **How empty is "nearly empty"?** A quarter of the capacity or less, unless the campaign says
-  otherwise.
-- **Does a freeze cost a chance if it only makes a move later in the same window?** Not unless it
-  puts the move off by a day or more. Without that limit, a customer whose window never closes
-  could never be blamed. A shorter delay goes unnamed even if it costs a neighbor its last window.
-- **Did a frozen customer have somewhere to go, if the room then went to someone else?** Yes. Room
-  is judged while the customer waits for the window, since the planner passes over a frozen
-  customer. Nobody works out who would have got the room without the freeze. So a freeze can be
-  named though the room would have gone anyway, and isn't named if the room went before its machine
-  was nearly empty. The alternative is to run the campaign again without each freeze.
-- **Is a freeze to blame if a neighbor would keep the machine in use anyway?** Yes, even if that
-  neighbor can never move. The alternative is to name a freeze only if all the others could leave.
-- **Is "tied up for" the time that the machine waited, or the delay that the freeze caused?** The
-  wait. It starts once the lost window is the customer's next, which may be before the freeze does.
+- **May advice take the spares past 1,000?** It may. With `--spares 995` it still tries 10 more,
+  though `run --spares` stops at 1,000, so the rest would have to be written into the file. The
+  alternative is to try fewer, and say that 10 aren't enough when they are.
 
 ## Rules that must always hold
 1. A customer is taken offline only if its estimated move and its retreat both fit, back to back,
-   in its maintenance hours and outside its freezes.
+   in its maintenance hours and outside its freezes. A waived customer has no freezes.
 2. No customer skips a required version, or goes back to an older one.
 3. No server holds more than its capacity, counting customers that are on their way in and those
    that might return.
 4. A server is reinstalled only when no customer lives there or might return there.
 5. No customer is lost, or online on two servers at once.
 6. A customer is blamed for tying up a machine only if its freeze cost it a chance to move.
+7. Advice is true: `run --no-faults` with the advised waivers, or spares, finishes just when
+   promised, by the deadline, and misses it if any one of them is dropped.
+8. A waiver lifts only that customer's freezes. Its windows, everyone else's freezes and every other
+   rule still hold.
 
 ## Other rules
+- Both a reinstall and the transfer of a customer's data are conversions that can fail.
+- A server that hears nothing waits for the answer, and never retreats unasked, even if that keeps
+  its customer offline past its window or into a freeze.
+- The planner makes room only by emptying a whole server. It doesn't move one neighbor aside.
 - An upgrade goes straight to the next required version, or to the last one.
 - Room goes first to the customers of the emptiest servers that could be emptied within a week.
 - Room is always kept for all the customers of one server, if they fit anywhere, so that the last
@@ -54,15 +41,29 @@
   controller has heard.
 - A freeze ties up a machine if the machine is nearly empty, and holds a customer whose next usable
   window the freeze takes away. That counts until the freeze ends or the machine fills up again.
+- So "tied up for" is the machine's wait, and not the delay that the freeze caused. It starts once
+  the lost window is the customer's next, which may be before the freeze does.
+- A freeze that only makes a move later in the same window takes nothing away, unless that's by a
+  day or more. A shorter delay goes unnamed even if it costs a neighbor its last window.
+- A freeze is blamed even if a neighbor, which may never be able to move, keeps the machine in use.
 - A machine on the last version is only tied up while the planner would empty it, to make room for
   another customer, if nobody on it had a freeze.
 - A window is usable if the move and its retreat fit in it before the campaign ends, and after the
   customer has rested and has somewhere to go.
 - A customer has somewhere to go if another server has room for it, and either is in use on a
   version that it may move to, or is empty. An empty one may have to be reinstalled first.
+- That room is judged while the customer waits for the window, whoever gets it in the end. So a
+  freeze can be named though the room would have gone anyway, and isn't named if the room went
+  before its machine was nearly empty.
 - If several freezes cover the first time at which the move would fit, the one that ends last is
   blamed.
 - The controller looks for such freezes whenever it plans: when news comes, when a move is due, and
   every midnight, but at most once a minute. It notices none while it's down.
 - A freeze is given as the reason that a customer is left behind if it took away a usable window,
   and left it no other before the campaign ended. Its machine needn't be nearly empty.
+- A file has to be valid as it's written, before `--waive` and `--spares` change it.
+- `--spares 0` adds nothing, so it's accepted for a file with no servers.
+- A customer without a freeze may be waived or refused, which changes nothing.
+- A customer can be asked for a waiver if it has any freeze, even one outside the campaign.
+- A list of several waivers is found by starting from all that can be asked for, and dropping each
+  that isn't needed, in the file's order, until none can be dropped.
