@@ -304,7 +304,7 @@ test "on any version, a customer is blamed if a freeze takes the window in which
 }
 
 // The customer could still move on Monday at 00:00, but the neighbor's last window closes then.
-// NOTES.md has this as an open question.
+// NOTES.md has this as a rule.
 test "it isn't for a delay within that window, even one that leaves the neighbor behind" {
   tenant = Tenant {
     size: 1,

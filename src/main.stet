@@ -3,13 +3,15 @@ import cli
 import io
 import json
 import system
-import ./campaign { Campaign }
+import ./arguments { InvalidArgument }
+import ./campaign { Campaign, CustomerId }
 import ./campaign_file { InvalidCampaign }
 import ./faults { Faults }
 import ./narration
 import ./sample
 import ./simulation
 import ./summary
+import ./what_if
 
 // Simulates a campaign that moves customers through software versions.
 data Options { command: Command }
@@ -20,9 +22,10 @@ type Command =
   | sample(Sample)                  // print a made-up campaign file
 
 data Run {
-  seed: Int = 1,    // choose other random faults
-  no_faults: Bool,  // ignore the file's faults
-  summary: Bool,    // leave out the timeline
+  seed: Int = 1,             // choose other random faults
+  no_faults: Bool,           // ignore the file's faults
+  summary: Bool,             // leave out the timeline
+  waive: List<cli.AnyText>,  // lift this customer's freezes
 }
 
 data Sample {
@@ -31,7 +34,7 @@ data Sample {
   seed: Int = 1,         // make up a different campaign
 }
 
-Run is cli.Cli
+Run is cli.Cli { waive as "--waive NAME" }
 Sample is cli.Cli
 Options is cli.Cli { command as "COMMAND" }
 
@@ -43,8 +46,13 @@ fn load(file: cli.FileOrDash) -> (Campaign, Faults) {
   campaign_file.parse(input.read_all())
 }
 
+fn find_customers(campaign: Campaign, option: Str, names: [cli.AnyText]) -> List<CustomerId> {
+  arguments.find_customers(campaign, option, names.map(name => name.text()))
+}
+
 fn run(file: cli.FileOrDash, options: Run) -> u8 {
-  (campaign, faults) = load(file)
+  (written, faults) = load(file)
+  campaign = what_if.with_waivers(written, find_customers(written, "--waive", options.waive))
   ended = simulation.run(campaign, if options.no_faults { Faults {} } else { faults }, options.seed)
   if not options.summary and not ended.timeline.is_empty() {
     Console.print(narration.narrate(campaign, ended.timeline))
@@ -71,12 +79,16 @@ fn perform(command: Command) -> u8 {
   }
 }
 
+fn refuse(message: Str) -> u8 {
+  io.report(bad_input, "pools: {system.unquoted_line(message)}")
+}
+
 fn main() -> u8 {
   options = cli.read<Options>("pools") catch e { return cli.report(e) }
   perform(options.command) catch e {
     match e {
-      InvalidCampaign(problem) =>
-        io.report(bad_input, "pools: {system.unquoted_line(problem.message)}")
+      InvalidCampaign(problem) => refuse(problem.message)
+      InvalidArgument(problem) => refuse(problem.message)
       io.Error(problem) => io.report(bad_input, "pools: {problem}")
     }
   }

@@ -2,7 +2,7 @@
 import server/scenarios { CommandResult, run_command, write_file }
 import ./fixtures { small_json, small_json_with }
 import ./report { expect_one_story }
-import ./worlds { Hardware, Tenant, Weather, World }
+import ./worlds { Hardware, Small, Tenant, Weather, World }
 
 const small_output: [u8] = embed "../test/small.out"
 
@@ -138,4 +138,41 @@ test "a damaged file is read or refused, without a panic" (position: u16, new_by
   index = Int(position) % input.size
   if new_byte is some(byte) { input[index] = byte } else { input.truncate(index) }
   _ = campaign_file.parse(input) catch InvalidCampaign(_) {}
+}
+
+fn expect_refusal(command: Str, message: Str) {
+  expect run_command(command) == CommandResult { exit_code: 2, stderr: "pools: {message}\n" }
+}
+
+test "a waiver takes a customer's exact name, and may be repeated" with scenarios {
+  with_tool(() => {
+    waived = run_command("run small.json --waive 'Tax Office'")
+    expect waived.stdout.contains("The campaign finished on Sun 2027-03-07 04:00")
+    expect run_command("run small.json --waive 'Tax Office' --waive 'Tax Office'") == waived
+    expect run_command("run small.json --waive Acme") == run_command("run small.json")
+    expect_refusal("run small.json --waive Tax", `--waive: there's no customer named "Tax"`)
+
+    write_file("c.json", small_json_with([("Tax Office", "-Büro")]))
+    expect run_command("run c.json --waive -Büro").stdout
+      == waived.stdout.replace("Tax Office", "-Büro")
+  })
+}
+
+test "run prints just what it would for a file that's edited by hand" (
+  world: World,
+  weather: Weather?,
+  waived: List<Small>,
+) with scenarios {
+  set_time_limit(120s)
+  file = campaign_file.CampaignFile { ..world.file(), faults: weather?.faults() else Faults {} }
+  var edited = copy file, options = ""
+  for place in waived.filter(place => place < file.customers.size) {
+    edited.customers[place].freezes = []
+    options.add(" --waive c{place}")
+  }
+
+  with_tool(() => {
+    expect run_command("run -{options}", input: json.encode(file))
+      == run_command("run -", input: json.encode(edited))
+  })
 }
