@@ -25,14 +25,16 @@ const lone_json: [u8] = embed "../test/lone.json"
 
 // One customer has a server to itself, and there's an empty one on the last version. Each freeze is
 // a first and a last day in March 2027. The Saturdays are the 6th, 13th, 20th and 27th.
-pub fn lone(freezes: [(Int, Int)], changes: [(Str, Str)] = []) -> Campaign {
+pub fn lone_json_with(freezes: [(Int, Int)], changes: [(Str, Str)] = []) -> List<u8> {
   entries = freezes.map(((from, to)) => {
     "\{\"from\": \"2027-03-{from.zero_pad(2)}\", \"to\": \"2027-03-{to.zero_pad(2)}\"}"
   })
 
-  source =
-    with_changes(lone_json, changes).replace(`"freezes": []`, "\"freezes\": [{entries.join(", ")}]")
-  campaign_file.parse(source).0
+  with_changes(lone_json, changes).replace(`"freezes": []`, "\"freezes\": [{entries.join(", ")}]")
+}
+
+pub fn lone(freezes: [(Int, Int)], changes: [(Str, Str)] = []) -> Campaign {
+  campaign_file.parse(lone_json_with(freezes, changes)).0
 }
 
 pub fn version_id(campaign: Campaign, name: Str) -> VersionId {

@@ -26,6 +26,7 @@ data Run {
   no_faults: Bool,           // ignore the file's faults
   summary: Bool,             // leave out the timeline
   waive: List<cli.AnyText>,  // lift this customer's freezes
+  spares: Text = "0",        // add this many empty servers, up to 1,000
 }
 
 data Sample {
@@ -34,7 +35,7 @@ data Sample {
   seed: Int = 1,         // make up a different campaign
 }
 
-Run is cli.Cli { waive as "--waive NAME" }
+Run is cli.Cli { waive as "--waive NAME", spares as "--spares N" }
 Sample is cli.Cli
 Options is cli.Cli { command as "COMMAND" }
 
@@ -50,9 +51,14 @@ fn find_customers(campaign: Campaign, option: Str, names: [cli.AnyText]) -> List
   arguments.find_customers(campaign, option, names.map(name => name.text()))
 }
 
+fn apply_options(written: Campaign, waive: [cli.AnyText], spares: Str) -> Campaign {
+  waived = what_if.with_waivers(written, find_customers(written, "--waive", waive))
+  what_if.with_spares(waived, arguments.read_spares(written, spares))
+}
+
 fn run(file: cli.FileOrDash, options: Run) -> u8 {
   (written, faults) = load(file)
-  campaign = what_if.with_waivers(written, find_customers(written, "--waive", options.waive))
+  campaign = apply_options(written, options.waive, options.spares)
   ended = simulation.run(campaign, if options.no_faults { Faults {} } else { faults }, options.seed)
   if not options.summary and not ended.timeline.is_empty() {
     Console.print(narration.narrate(campaign, ended.timeline))

@@ -1,6 +1,7 @@
 // These tests run the real main on a simulated machine.
 import server/scenarios { CommandResult, run_command, write_file }
-import ./fixtures { small_json, small_json_with }
+import ./campaign_file { ServerEntry }
+import ./fixtures { lone_json_with, small_json, small_json_with }
 import ./report { expect_one_story }
 import ./worlds { Hardware, Small, Tenant, Weather, World }
 
@@ -162,17 +163,85 @@ test "run prints just what it would for a file that's edited by hand" (
   world: World,
   weather: Weather?,
   waived: List<Small>,
+  spares: Small,
 ) with scenarios {
   set_time_limit(120s)
   file = campaign_file.CampaignFile { ..world.file(), faults: weather?.faults() else Faults {} }
-  var edited = copy file, options = ""
+  var edited = copy file, options = " --spares {spares}"
   for place in waived.filter(place => place < file.customers.size) {
     edited.customers[place].freezes = []
     options.add(" --waive c{place}")
   }
 
+  capacity = file.servers.sorted_by(server => server.capacity)[3].capacity
+  for number in 1..=spares {
+    edited.servers.push(ServerEntry { name: "spare-{number}", capacity, version: "v3" })
+  }
+
   with_tool(() => {
     expect run_command("run -{options}", input: json.encode(file))
       == run_command("run -", input: json.encode(edited))
+  })
+}
+
+const no_servers = """
+  \{
+    "first_day": "2027-03-01", "last_day": "2027-03-31",
+    "versions": [\{"name": "1"}], "servers": [], "customers": []
+  }
+  """
+
+test "the count of spares is from 0 to 1,000, and they need a server to copy" with scenarios {
+  with_tool(() => {
+    expect run_command("run small.json --spares 1000").stdout.contains(" 1003 ")
+    for count in ["1001", "-1", "two", "1.5", "", "99999999999999999999"] {
+      message = "--spares: \"{count}\" isn't a count from 0 to 1,000"
+      expect_refusal("run small.json --spares '{count}'", message)
+    }
+
+    write_file("c.json", no_servers)
+    expect run_command("run c.json --spares 0") == run_command("run c.json")
+    message = "--spares: the file has no servers to take a capacity from"
+    expect_refusal("run c.json --spares 1", message)
+  })
+}
+
+test "a waiver and a spare get a stalled campaign done" with scenarios {
+  with_tool(() => {
+    write_file(
+      "c.json",
+      lone_json_with(
+        [(1, 20)],
+        [
+          (`"b", "capacity": 100`, `"spare-1", "capacity": 20`),
+          (`"Solo", "size": 10`, `"Tax Office", "size": 60`),
+          ("Sat 22:00-06:00", "Tue 01:00-03:00"),
+        ],
+      ),
+    )
+
+    expect run_command("run c.json --waive 'Tax Office' --spares 1") == CommandResult {
+      stdout: """
+        Tue 2027-03-02 01:00  Tax Office leaves a (1) for spare-2 (2), with 2h of its window left
+        Tue 2027-03-02 02:00  Tax Office is online on spare-2 (2)
+        Tue 2027-03-02 02:00  a is empty, and starts to install 2
+        Tue 2027-03-02 04:00  a joins the 2 pool
+
+        The campaign finished on Tue 2027-03-02 04:00, after 1d 4h.
+
+        Pools:
+          version  servers  customers  used  capacity
+          2              3          1    60       220
+
+        Work:
+          moves       1 arrived, 0 retreated, 0 canceled
+          reinstalls  1 done, 0 failed
+          crashes     0
+          messages    55 sent, 0 lost, 0 delayed, 0 repeated
+
+        No freeze tied up a nearly empty machine.
+
+        """,
+    }
   })
 }
