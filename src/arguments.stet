@@ -1,6 +1,10 @@
 // Checks the values of the command line's options against the campaign. The messages give the value
 // that's at fault, which std/cli's own would leave out.
+import time
+import ./calendar { Minute, day }
 import ./campaign { Campaign, CustomerId }
+import ./campaign_file { midnight_before }
+import ./narration { date_of }
 
 pub data InvalidArgument { message: Text }
 
@@ -26,4 +30,17 @@ pub fn read_spares(campaign: Campaign, text: Str) -> Size {
   }
 
   count
+}
+
+// Returns the midnight that ends the date, which is the campaign's last day by default.
+pub fn read_deadline(campaign: Campaign, by: Text?) -> Minute {
+  text = by else return campaign.end
+  date = time.Date.parse(text) else fail invalid("--by: \"{text}\" isn't a date like 2027-03-31")
+  deadline = midnight_before(date) + day
+  if not campaign.start < deadline <= campaign.end {
+    days = "{date_of(campaign.start)} to {date_of(campaign.end - 1)}"
+    fail invalid("--by: {date} is outside the campaign, which runs from {days}")
+  }
+
+  deadline
 }

@@ -126,7 +126,7 @@ fn CustomerEntry.to_customer(self, home: ServerId) -> Customer {
   }
 }
 
-fn midnight_before(date: time.Date) -> Minute { Int(date.day_number()) * day }
+pub fn midnight_before(date: time.Date) -> Minute { Int(date.day_number()) * day }
 
 // Reads a text such as "Mon-Fri 22:00-04:00". The days are those on which a window opens.
 fn parse_windows(text: Str) -> List<Window>? {

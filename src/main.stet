@@ -3,7 +3,9 @@ import cli
 import io
 import json
 import system
+import ./advice
 import ./arguments { InvalidArgument }
+import ./briefing
 import ./campaign { Campaign, CustomerId }
 import ./campaign_file { InvalidCampaign }
 import ./faults { Faults }
@@ -17,9 +19,10 @@ import ./what_if
 data Options { command: Command }
 
 type Command =
-  | run(file: cli.FileOrDash, Run)  // simulate a campaign, and print its timeline
-  | check(file: cli.FileOrDash)     // check a campaign file for mistakes
-  | sample(Sample)                  // print a made-up campaign file
+  | run(file: cli.FileOrDash, Run)        // simulate a campaign, and print its timeline
+  | advise(file: cli.FileOrDash, Advise)  // say which waivers or spares would meet a deadline
+  | check(file: cli.FileOrDash)           // check a campaign file for mistakes
+  | sample(Sample)                        // print a made-up campaign file
 
 data Run {
   seed: Int = 1,             // choose other random faults
@@ -29,6 +32,12 @@ data Run {
   spares: Text = "0",        // add this many empty servers, up to 1,000
 }
 
+data Advise {
+  by: Text?,                 // finish by the end of this day, and not the campaign's last
+  waive: List<cli.AnyText>,  // this customer's freezes are already lifted
+  spares: Text = "0",        // this many empty servers are already added, up to 1,000
+}
+
 data Sample {
   customers: u16 = 300,  // how many customers to make up
   spares: u16 = 3,       // how many servers start empty
@@ -36,10 +45,16 @@ data Sample {
 }
 
 Run is cli.Cli { waive as "--waive NAME", spares as "--spares N" }
+
+Advise is cli.Cli {
+  by as "--by DATE", waive as "--waive NAME", spares as "--spares N"
+}
+
 Sample is cli.Cli
 Options is cli.Cli { command as "COMMAND" }
 
 const unfinished: u8 = 1
+const too_late: u8 = 1
 const bad_input: u8 = 2
 
 fn load(file: cli.FileOrDash) -> (Campaign, Faults) {
@@ -68,9 +83,18 @@ fn run(file: cli.FileOrDash, options: Run) -> u8 {
   if ended.is_finished() { 0 } else { unfinished }
 }
 
+fn advise(file: cli.FileOrDash, options: Advise) -> u8 {
+  (written, faults) = load(file)
+  campaign = apply_options(written, options.waive, options.spares)
+  given = advice.advise(campaign, faults, arguments.read_deadline(campaign, options.by))
+  Console.print(briefing.brief(campaign, given))
+  if given.can_meet_deadline() { 0 } else { too_late }
+}
+
 fn perform(command: Command) -> u8 {
   match command {
     :run(file, options) => run(file, options)
+    :advise(file, options) => advise(file, options)
     :sample(options) => {
       file = sample.make(options.customers, options.spares, options.seed)
       Console.print(json.pretty(json.encode(file)))

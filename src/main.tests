@@ -245,3 +245,77 @@ test "a waiver and a spare get a stalled campaign done" with scenarios {
     }
   })
 }
+
+fn expect_advice(file: [u8], options: Str, lines: Str, exit_code: u8 = 0) {
+  with_tool(() => {
+    expect run_command("advise - {options}", input: file)
+      == CommandResult { exit_code, stdout: "{lines}\n" }
+  })
+}
+
+const nightly = ("Sat 22:00-06:00", "daily 21:00-23:00")
+
+test "a campaign is in time if it finishes at the midnight that ends the date" with scenarios {
+  expect_advice(
+    lone_json_with([(1, 4)], [nightly]),
+    "--by 2027-03-05",
+    """
+      Deadline: 2027-03-05
+      As it stands: finishes Sat 2027-03-06 00:00; with faults, 20 of 20 runs in time
+      """,
+  )
+}
+
+test "the deadline is the last day by default" with scenarios {
+  expect_advice(
+    lone_json_with([(1, 30)], [nightly]),
+    "",
+    """
+      Deadline: 2027-03-31
+      As it stands: finishes Wed 2027-03-31 24:00; with faults, 20 of 20 runs in time
+      """,
+  )
+}
+
+test "a campaign with nothing to do is in time on its first day" with scenarios {
+  expect_advice(
+    no_servers,
+    "--by 2027-03-01",
+    """
+      Deadline: 2027-03-01
+      As it stands: finishes Mon 2027-03-01 00:00; with faults, 20 of 20 runs in time
+      """,
+  )
+}
+
+test "the campaign stands with its waivers, and faults change only the count" with scenarios {
+  dead_network = (`"servers"`, `"faults": {"lost_message_percent": 100}, "servers"`)
+  expect_advice(
+    small_json_with([dead_network]),
+    "--by 2027-03-07 --waive 'Tax Office'",
+    """
+      Deadline: 2027-03-07
+      As it stands: finishes Sun 2027-03-07 04:00; with faults, 0 of 20 runs in time
+      """,
+  )
+}
+
+test "advise names the argument that's at fault" with scenarios {
+  with_tool(() => {
+    for date in ["2027-02-30", "2027-3-5", "2027-03-05T00:00", "Friday", ""] {
+      message = "--by: \"{date}\" isn't a date like 2027-03-31"
+      expect_refusal("advise small.json --by '{date}'", message)
+    }
+
+    for date in ["2027-02-28", "2027-04-01", "9999-12-31"] {
+      message = "--by: {date} is outside the campaign, which runs from 2027-03-01 to 2027-03-31"
+      expect_refusal("advise small.json --by {date}", message)
+    }
+
+    expect_refusal(
+      "advise small.json --waive Nobody",
+      `--waive: there's no customer named "Nobody"`,
+    )
+    expect_refusal("advise small.json --spares x", `--spares: "x" isn't a count from 0 to 1,000`)
+  })
+}

@@ -6,7 +6,7 @@ import ./campaign_file { weekday_names }
 import ./protocol { Failure, Move, Node, Reinstall }
 import ./timeline { Entry, Event }
 
-fn date_of(minute: Minute) -> time.Date { time.Date.from_day_number(minute.floor_div(day)) }
+pub fn date_of(minute: Minute) -> time.Date { time.Date.from_day_number(minute.floor_div(day)) }
 
 // The campaign's last moment is written as 24:00 on its last day.
 pub fn timestamp(campaign: Campaign, at: Minute) -> Text {
