@@ -4,18 +4,33 @@ import ./calendar { Minute }
 import ./campaign { Campaign }
 import ./faults { Faults }
 import ./simulation
+import ./what_if { with_spares }
 
 pub const seed_count = 20
+pub const max_more_spares = 10
 
 // `finish` is that of the run without faults, and is none if its time ran out.
 pub data Forecast { finish: Minute?, runs_in_time: Int }
 
-pub data Advice { deadline: Minute, as_it_stands: Forecast }
+pub data Spares { count: Size, forecast: Forecast }
 
-pub fn Advice.can_meet_deadline(self) -> Bool { is_in_time(@as_it_stands.finish, @deadline) }
+// A campaign that's in time as it stands is offered nothing.
+pub data Advice { deadline: Minute, as_it_stands: Forecast, spares: Spares? = none }
+
+pub fn Advice.is_needed(self) -> Bool { not is_in_time(@as_it_stands.finish, @deadline) }
+
+pub fn Advice.can_meet_deadline(self) -> Bool { not @is_needed() or @spares is not none }
 
 pub fn advise(campaign: Campaign, faults: Faults, deadline: Minute) -> Advice {
-  Advice { deadline, as_it_stands: forecast(campaign, faults, deadline) }
+  var advice = Advice { deadline, as_it_stands: forecast(campaign, faults, deadline) }
+  if not advice.is_needed() { return advice }
+
+  if fewest_spares(campaign, deadline) is some(count) {
+    advised = with_spares(campaign, count)
+    advice.spares = Spares { count, forecast: forecast(advised, faults, deadline) }
+  }
+
+  advice
 }
 
 fn finish_time(campaign: Campaign, faults: Faults = Faults {}, seed: Int = 1) -> Minute? {
@@ -31,4 +46,13 @@ fn forecast(campaign: Campaign, faults: Faults, deadline: Minute) -> Forecast {
     finish: finish_time(campaign),
     runs_in_time: finishes.count(finish => is_in_time(finish, deadline)),
   }
+}
+
+// Another spare changes the plan, and not always for the better, so each count is tried in turn.
+fn fewest_spares(campaign: Campaign, deadline: Minute) -> Size? {
+  for count in 1..=max_more_spares {
+    if is_in_time(finish_time(with_spares(campaign, count)), deadline) { return count }
+  }
+
+  none
 }

@@ -1,13 +1,16 @@
 // Puts advice into words.
-import ./advice { Advice, Forecast, seed_count }
+import ./advice { Advice, Forecast, Spares, max_more_spares, seed_count }
 import ./campaign { Campaign }
 import ./narration { date_of, timestamp }
 
 pub fn brief(campaign: Campaign, advice: Advice) -> Text {
-  [
+  var lines: List<Text> = [
     "Deadline: {date_of(advice.deadline - 1)}",
     "As it stands: {outlook(campaign, advice.as_it_stands)}",
-  ].join("\n")
+  ]
+
+  if advice.is_needed() { lines.push(spares_line(campaign, advice.spares)) }
+  lines.join("\n")
 }
 
 fn outlook(campaign: Campaign, forecast: Forecast) -> Text {
@@ -17,4 +20,9 @@ fn outlook(campaign: Campaign, forecast: Forecast) -> Text {
   }
 
   "{outcome}; with faults, {forecast.runs_in_time} of {seed_count} runs in time"
+}
+
+fn spares_line(campaign: Campaign, offer: Spares?) -> Text {
+  spares = offer else return "With up to {max_more_spares} more spares: not in time"
+  "With {spares.count.with_noun("more spare")}: {outlook(campaign, spares.forecast)}"
 }

@@ -1,6 +1,8 @@
 // Campaigns that the tests of several modules share.
+import json
 import ./campaign { Campaign, CustomerId, ServerId, VersionId }
-import ./campaign_file
+import ./campaign_file { CampaignFile, CustomerEntry, ServerEntry, VersionEntry }
+import ./worlds { date }
 
 pub const small_json: [u8] = embed "../examples/small.json"
 
@@ -50,4 +52,24 @@ pub fn server_id(campaign: Campaign, name: Str) -> ServerId {
 pub fn customer_id(campaign: Campaign, name: Str) -> CustomerId {
   place = campaign.customers.find_where(each => each.name == name) else panic("no such customer")
   CustomerId.at(campaign.customers, place)
+}
+
+// Each customer fills a server, and they can all only move in one short window a week.
+pub fn crowded_json(customer_count: Size) -> Text {
+  json.encode(CampaignFile {
+    first_day: date(0),
+    last_day: date(30),
+    versions: [VersionEntry { name: "1" }, VersionEntry { name: "2" }],
+    servers: List.filled_by(customer_count, n => {
+      ServerEntry { name: "s{n}", capacity: 100, version: "1" }
+    }),
+    customers: List.filled_by(customer_count, n => CustomerEntry {
+      name: "c{n}",
+      size: 100,
+      server: "s{n}",
+      move_minutes: 60,
+      retreat_minutes: 30,
+      windows: ["Tue 01:00-03:00"],
+    }),
+  })
 }

@@ -1,7 +1,7 @@
 // These tests run the real main on a simulated machine.
 import server/scenarios { CommandResult, run_command, write_file }
 import ./campaign_file { ServerEntry }
-import ./fixtures { lone_json_with, small_json, small_json_with }
+import ./fixtures { crowded_json, lone_json_with, small_json, small_json_with }
 import ./report { expect_one_story }
 import ./worlds { Hardware, Small, Tenant, Weather, World }
 
@@ -317,5 +317,24 @@ test "advise names the argument that's at fault" with scenarios {
       `--waive: there's no customer named "Nobody"`,
     )
     expect_refusal("advise small.json --spares x", `--spares: "x" isn't a count from 0 to 1,000`)
+  })
+}
+
+fn spares_advice(customer_count: Size, options: Str) -> (Text, Int) {
+  result = run_command("advise - {options}", input: crowded_json(customer_count))
+  (result.stdout.lines().last() else "", result.exit_code)
+}
+
+test "the fewest spares are advised, up to 10 more than it has" with scenarios {
+  with_tool(() => {
+    in_time = "with faults, 20 of 20 runs in time"
+    first_week = "finishes Tue 2027-03-02 04:00; {in_time}"
+    second_week = "finishes Tue 2027-03-09 04:00; {in_time}"
+    expect spares_advice(1, "--by 2027-03-02") == ("With 1 more spare: {first_week}", 0)
+    expect spares_advice(4, "--by 2027-03-09") == ("With 2 more spares: {second_week}", 0)
+    expect spares_advice(10, "--by 2027-03-02") == ("With 10 more spares: {first_week}", 0)
+    expect spares_advice(11, "--by 2027-03-02") == ("With up to 10 more spares: not in time", 1)
+    expect spares_advice(13, "--by 2027-03-02 --spares 3")
+      == ("With 10 more spares: {first_week}", 0)
   })
 }
