@@ -1,10 +1,11 @@
 // Works out what it takes to meet a deadline, by running the campaign with each change.
 import parallel
 import ./calendar { Minute }
-import ./campaign { Campaign }
+import ./campaign { Campaign, CustomerId }
 import ./faults { Faults }
 import ./simulation
-import ./what_if { with_spares }
+import ./timeline { Entry }
+import ./what_if { with_spares, with_waivers }
 
 pub const seed_count = 20
 pub const max_more_spares = 10
@@ -12,18 +13,41 @@ pub const max_more_spares = 10
 // `finish` is that of the run without faults, and is none if its time ran out.
 pub data Forecast { finish: Minute?, runs_in_time: Int }
 
+// `exceptions` are the starts of the customer's moves that its freezes would have forbidden.
+pub data Waiver { customer: CustomerId, exceptions: List<Minute> }
+
+pub data Waivers { list: List<Waiver>, forecast: Forecast }
 pub data Spares { count: Size, forecast: Forecast }
 
 // A campaign that's in time as it stands is offered nothing.
-pub data Advice { deadline: Minute, as_it_stands: Forecast, spares: Spares? = none }
+pub data Advice {
+  deadline: Minute,
+  as_it_stands: Forecast,
+  waivers: Waivers? = none,
+  spares: Spares? = none,
+}
 
 pub fn Advice.is_needed(self) -> Bool { not is_in_time(@as_it_stands.finish, @deadline) }
 
-pub fn Advice.can_meet_deadline(self) -> Bool { not @is_needed() or @spares is not none }
+pub fn Advice.can_meet_deadline(self) -> Bool {
+  not @is_needed() or @waivers is not none or @spares is not none
+}
 
 pub fn advise(campaign: Campaign, faults: Faults, deadline: Minute) -> Advice {
   var advice = Advice { deadline, as_it_stands: forecast(campaign, faults, deadline) }
   if not advice.is_needed() { return advice }
+
+  if choose_waivers(campaign, askable(campaign), deadline) is some(chosen) {
+    advised = with_waivers(campaign, chosen)
+    timeline = simulation.run(advised).timeline
+    advice.waivers = Waivers {
+      list: chosen.map(id => Waiver {
+        customer: id,
+        exceptions: exceptions(campaign, id, timeline),
+      }),
+      forecast: forecast(advised, faults, deadline),
+    }
+  }
 
   if fewest_spares(campaign, deadline) is some(count) {
     advised = with_spares(campaign, count)
@@ -46,6 +70,74 @@ fn forecast(campaign: Campaign, faults: Faults, deadline: Minute) -> Forecast {
     finish: finish_time(campaign),
     runs_in_time: finishes.count(finish => is_in_time(finish, deadline)),
   }
+}
+
+// A customer that's already waived has no freezes left.
+fn askable(campaign: Campaign) -> List<CustomerId> {
+  var ids = List<CustomerId>()
+  for id: CustomerId, customer in campaign.customers {
+    if not customer.calendar.freezes.is_empty() { ids.push(id) }
+  }
+
+  ids
+}
+
+fn is_enough(campaign: Campaign, waived: [CustomerId], deadline: Minute) -> Bool {
+  is_in_time(finish_time(with_waivers(campaign, waived)), deadline)
+}
+
+// A waiver changes the plan, and not always for the better. So one alone may be enough even if all
+// of them together aren't.
+fn choose_waivers(
+  campaign: Campaign,
+  askable: [CustomerId],
+  deadline: Minute,
+) -> List<CustomerId>? {
+  if best_single_waiver(campaign, askable, deadline) is some(id) { return [id] }
+  if not is_enough(campaign, askable, deadline) { return none }
+  drop_needless_waivers(campaign, askable, deadline)
+}
+
+// A tie goes to the first.
+fn best_single_waiver(campaign: Campaign, askable: [CustomerId], deadline: Minute) -> CustomerId? {
+  finishes = parallel.map(askable, id => finish_time(with_waivers(campaign, [id])))
+  var best: (CustomerId, Minute)? = none
+  for place, finish in finishes {
+    at = finish else continue
+    if at <= deadline and (best is not some((_, earliest)) or at < earliest) {
+      best = (askable[place], at)
+    }
+  }
+
+  (try best).0
+}
+
+// A waiver may only have been needed to make up for one that's dropped later, so this goes round
+// again until nothing changes.
+fn drop_needless_waivers(
+  campaign: Campaign,
+  enough: [CustomerId],
+  deadline: Minute,
+) -> List<CustomerId> {
+  var kept = copy enough
+  loop {
+    before = copy kept
+    for id in before {
+      others = kept.filter(other => other != id)
+      if is_enough(campaign, others, deadline) { kept = others }
+    }
+
+    if kept.size == before.size { return kept }
+  }
+}
+
+// `campaign` still has the customer's freezes, and `timeline` is of a run without them.
+fn exceptions(campaign: Campaign, id: CustomerId, timeline: [Entry]) -> List<Minute> {
+  customer = campaign.customers[id]
+  timeline
+    .filter(entry => entry.event is :move_started(move, _, _) and move.customer == id)
+    .map(entry => entry.at)
+    .filter(start => customer.calendar.is_frozen_during(start, customer.minutes_needed()))
 }
 
 // Another spare changes the plan, and not always for the better, so each count is tried in turn.

@@ -1,5 +1,5 @@
 // Puts advice into words.
-import ./advice { Advice, Forecast, Spares, max_more_spares, seed_count }
+import ./advice { Advice, Forecast, Spares, Waivers, max_more_spares, seed_count }
 import ./campaign { Campaign }
 import ./narration { date_of, timestamp }
 
@@ -9,7 +9,11 @@ pub fn brief(campaign: Campaign, advice: Advice) -> Text {
     "As it stands: {outlook(campaign, advice.as_it_stands)}",
   ]
 
-  if advice.is_needed() { lines.push(spares_line(campaign, advice.spares)) }
+  if advice.is_needed() {
+    lines.append(waiver_lines(campaign, advice.waivers))
+    lines.push(spares_line(campaign, advice.spares))
+  }
+
   lines.join("\n")
 }
 
@@ -20,6 +24,21 @@ fn outlook(campaign: Campaign, forecast: Forecast) -> Text {
   }
 
   "{outcome}; with faults, {forecast.runs_in_time} of {seed_count} runs in time"
+}
+
+fn waiver_lines(campaign: Campaign, offer: Waivers?) -> List<Text> {
+  waivers = offer else return ["With every waiver: not in time"]
+  var lines: List<Text> = [
+    "With {waivers.list.size.with_noun("waiver")}: {outlook(campaign, waivers.forecast)}",
+  ]
+
+  for waiver in waivers.list {
+    starts = waiver.exceptions.map(start => timestamp(campaign, start))
+    listed: Text = if starts.is_empty() { "none" } else { starts.join(", ") }
+    lines.push("  {campaign.customers[waiver.customer].name}: {listed}")
+  }
+
+  lines
 }
 
 fn spares_line(campaign: Campaign, offer: Spares?) -> Text {

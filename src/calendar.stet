@@ -117,6 +117,10 @@ pub fn Calendar.fits(self, start: Minute, length: Size) -> Bool {
   @closes_at(start, start + length) == start + length
 }
 
+pub fn Calendar.is_frozen_during(self, start: Minute, length: Size) -> Bool {
+  @freezes.any(freeze => freeze.start < start + length and start < freeze.end)
+}
+
 // Returns the first time from `earliest` to `latest` at which `length` minutes of work fit.
 pub fn Calendar.next_start(self, earliest: Minute, latest: Minute, length: Size) -> Minute? {
   claim match result {

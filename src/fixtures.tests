@@ -9,7 +9,7 @@ pub const small_json: [u8] = embed "../examples/small.json"
 // Returns the text of examples/small.json, with each pair's first text replaced by its second.
 pub fn small_json_with(changes: [(Str, Str)]) -> List<u8> { with_changes(small_json, changes) }
 
-fn with_changes(original: [u8], changes: [(Str, Str)]) -> List<u8> {
+pub fn with_changes(original: [u8], changes: [(Str, Str)]) -> List<u8> {
   var source = copy original
   for (from, to) in changes {
     if not source.contains(from) { panic("the example doesn't contain {from}") }
@@ -73,3 +73,6 @@ pub fn crowded_json(customer_count: Size) -> Text {
     }),
   })
 }
+
+pub const deadline_json: [u8] = embed "../examples/deadline.json"
+pub const three_freezes_json: [u8] = embed "../test/three_freezes.json"

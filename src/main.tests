@@ -1,7 +1,10 @@
 // These tests run the real main on a simulated machine.
 import server/scenarios { CommandResult, run_command, write_file }
 import ./campaign_file { ServerEntry }
-import ./fixtures { crowded_json, lone_json_with, small_json, small_json_with }
+import ./fixtures {
+  crowded_json, deadline_json, lone_json_with, small_json, small_json_with, three_freezes_json,
+  with_changes,
+}
 import ./report { expect_one_story }
 import ./worlds { Hardware, Small, Tenant, Weather, World }
 
@@ -337,4 +340,87 @@ test "the fewest spares are advised, up to 10 more than it has" with scenarios {
     expect spares_advice(13, "--by 2027-03-02 --spares 3")
       == ("With 10 more spares: {first_week}", 0)
   })
+}
+
+test "a waiver's line has each move that the freeze would have forbidden" with scenarios {
+  expect_advice(
+    small_json,
+    "--by 2027-03-14",
+    """
+      Deadline: 2027-03-14
+      As it stands: finishes Tue 2027-03-16 04:00; with faults, 0 of 20 runs in time
+      With 1 waiver: finishes Sun 2027-03-07 04:00; with faults, 20 of 20 runs in time
+        Tax Office: Mon 2027-03-01 02:00, Tue 2027-03-02 01:00
+      With up to 10 more spares: not in time
+      """,
+  )
+}
+
+test "of the waivers that are enough alone, the one that finishes first is advised" with scenarios {
+  expect_advice(
+    deadline_json,
+    "--by 2027-03-11",
+    """
+      Deadline: 2027-03-11
+      As it stands: finishes Sat 2027-03-13 12:00; with faults, 0 of 20 runs in time
+      With 1 waiver: finishes Thu 2027-03-11 03:30; with faults, 20 of 20 runs in time
+        School: Mon 2027-03-01 01:00
+      With 1 more spare: finishes Thu 2027-03-11 04:00; with faults, 20 of 20 runs in time
+      """,
+  )
+}
+
+test "a tie goes to the first in the file" with scenarios {
+  same_length =
+    (`"move_minutes": 30, "retreat_minutes": 15`, `"move_minutes": 60, "retreat_minutes": 30`)
+  expect_advice(
+    with_changes(deadline_json, [same_length]),
+    "--by 2027-03-11",
+    """
+      Deadline: 2027-03-11
+      As it stands: finishes Sat 2027-03-13 12:00; with faults, 0 of 20 runs in time
+      With 1 waiver: finishes Thu 2027-03-11 04:00; with faults, 20 of 20 runs in time
+        Bank: Mon 2027-03-01 01:00
+      With 1 more spare: finishes Thu 2027-03-11 04:00; with faults, 20 of 20 runs in time
+      """,
+  )
+}
+
+// Payroll's move ends as its freeze begins, so only its retreat overlaps it.
+test "a list of waivers leaves out one that isn't needed" with scenarios {
+  expect_advice(
+    three_freezes_json,
+    "--by 2027-03-07",
+    """
+      Deadline: 2027-03-07
+      As it stands: unfinished; with faults, 0 of 20 runs in time
+      With 2 waivers: finishes Thu 2027-03-04 03:30; with faults, 20 of 20 runs in time
+        Payroll: Mon 2027-03-01 23:00
+        Clinic: Wed 2027-03-03 02:00
+      With up to 10 more spares: not in time
+      """,
+  )
+}
+
+test "advise exits with 1 if nothing helps, as when a window is too short" with scenarios {
+  file = lone_json_with(
+    [(1, 10)],
+    [
+      (`"Solo", "size": 10`, `"Mill", "size": 50`),
+      (`"move_minutes": 60, "retreat_minutes": 30`, `"move_minutes": 120, "retreat_minutes": 60`),
+      ("Sat 22:00-06:00", "Sat 08:00-10:00"),
+    ],
+  )
+
+  expect_advice(
+    file,
+    "",
+    """
+      Deadline: 2027-03-31
+      As it stands: unfinished; with faults, 0 of 20 runs in time
+      With every waiver: not in time
+      With up to 10 more spares: not in time
+      """,
+    exit_code: 1,
+  )
 }
