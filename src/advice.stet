@@ -33,11 +33,16 @@ pub fn Advice.can_meet_deadline(self) -> Bool {
   not @is_needed() or @waivers is not none or @spares is not none
 }
 
-pub fn advise(campaign: Campaign, faults: Faults, deadline: Minute) -> Advice {
+pub fn advise(
+  campaign: Campaign,
+  faults: Faults,
+  deadline: Minute,
+  refused: [CustomerId],
+) -> Advice {
   var advice = Advice { deadline, as_it_stands: forecast(campaign, faults, deadline) }
   if not advice.is_needed() { return advice }
 
-  if choose_waivers(campaign, askable(campaign), deadline) is some(chosen) {
+  if choose_waivers(campaign, askable(campaign, refused), deadline) is some(chosen) {
     advised = with_waivers(campaign, chosen)
     timeline = simulation.run(advised).timeline
     advice.waivers = Waivers {
@@ -73,10 +78,10 @@ fn forecast(campaign: Campaign, faults: Faults, deadline: Minute) -> Forecast {
 }
 
 // A customer that's already waived has no freezes left.
-fn askable(campaign: Campaign) -> List<CustomerId> {
+fn askable(campaign: Campaign, refused: [CustomerId]) -> List<CustomerId> {
   var ids = List<CustomerId>()
   for id: CustomerId, customer in campaign.customers {
-    if not customer.calendar.freezes.is_empty() { ids.push(id) }
+    if not customer.calendar.freezes.is_empty() and not refused.has(id) { ids.push(id) }
   }
 
   ids

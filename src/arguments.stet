@@ -20,6 +20,14 @@ pub fn find_customers(campaign: Campaign, option: Str, names: [Text]) -> List<Cu
   })
 }
 
+pub fn find_refused(campaign: Campaign, refused: [Text], waived: [Text]) -> List<CustomerId> {
+  if refused.first_where(name => waived.has(name)) is some(name) {
+    fail invalid("\"{name}\" can't be both waived and refused")
+  }
+
+  find_customers(campaign, "--refused", refused)
+}
+
 pub fn read_spares(campaign: Campaign, text: Str) -> Size {
   if text.to_int() is not some(count) or not 0 <= count <= max_spares {
     fail invalid("--spares: \"{text}\" isn't a count from 0 to {max_spares.with_commas()}")

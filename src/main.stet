@@ -6,7 +6,7 @@ import system
 import ./advice
 import ./arguments { InvalidArgument }
 import ./briefing
-import ./campaign { Campaign, CustomerId }
+import ./campaign { Campaign }
 import ./campaign_file { InvalidCampaign }
 import ./faults { Faults }
 import ./narration
@@ -33,9 +33,10 @@ data Run {
 }
 
 data Advise {
-  by: Text?,                 // finish by the end of this day, and not the campaign's last
-  waive: List<cli.AnyText>,  // this customer's freezes are already lifted
-  spares: Text = "0",        // this many empty servers are already added, up to 1,000
+  by: Text?,                   // finish by the end of this day, and not the campaign's last
+  waive: List<cli.AnyText>,    // this customer's freezes are already lifted
+  refused: List<cli.AnyText>,  // never advise this customer's waiver
+  spares: Text = "0",          // this many empty servers are already added, up to 1,000
 }
 
 data Sample {
@@ -62,13 +63,11 @@ fn load(file: cli.FileOrDash) -> (Campaign, Faults) {
   campaign_file.parse(input.read_all())
 }
 
-fn find_customers(campaign: Campaign, option: Str, names: [cli.AnyText]) -> List<CustomerId> {
-  arguments.find_customers(campaign, option, names.map(name => name.text()))
-}
+fn texts(names: [cli.AnyText]) -> List<Text> { names.map(name => name.text()) }
 
 fn apply_options(written: Campaign, waive: [cli.AnyText], spares: Str) -> Campaign {
-  waived = what_if.with_waivers(written, find_customers(written, "--waive", waive))
-  what_if.with_spares(waived, arguments.read_spares(written, spares))
+  waived = arguments.find_customers(written, "--waive", texts(waive))
+  what_if.with_spares(what_if.with_waivers(written, waived), arguments.read_spares(written, spares))
 }
 
 fn run(file: cli.FileOrDash, options: Run) -> u8 {
@@ -86,7 +85,9 @@ fn run(file: cli.FileOrDash, options: Run) -> u8 {
 fn advise(file: cli.FileOrDash, options: Advise) -> u8 {
   (written, faults) = load(file)
   campaign = apply_options(written, options.waive, options.spares)
-  given = advice.advise(campaign, faults, arguments.read_deadline(campaign, options.by))
+  deadline = arguments.read_deadline(campaign, options.by)
+  refused = arguments.find_refused(campaign, texts(options.refused), texts(options.waive))
+  given = advice.advise(campaign, faults, deadline, refused)
   Console.print(briefing.brief(campaign, given))
   if given.can_meet_deadline() { 0 } else { too_late }
 }

@@ -319,6 +319,14 @@ test "advise names the argument that's at fault" with scenarios {
       "advise small.json --waive Nobody",
       `--waive: there's no customer named "Nobody"`,
     )
+    expect_refusal(
+      "advise small.json --refused acme",
+      `--refused: there's no customer named "acme"`,
+    )
+    expect_refusal(
+      "advise small.json --refused Bakery --refused Acme --waive Acme",
+      `"Acme" can't be both waived and refused`,
+    )
     expect_refusal("advise small.json --spares x", `--spares: "x" isn't a count from 0 to 1,000`)
   })
 }
@@ -422,5 +430,33 @@ test "advise exits with 1 if nothing helps, as when a window is too short" with 
       With up to 10 more spares: not in time
       """,
     exit_code: 1,
+  )
+}
+
+test "a customer that refused isn't asked again" with scenarios {
+  faults = (`"servers"`, `"faults": {"failed_move_percent": 20}, "servers"`)
+  expect_advice(
+    with_changes(deadline_json, [faults]),
+    "--by 2027-03-11 --refused School",
+    """
+      Deadline: 2027-03-11
+      As it stands: finishes Sat 2027-03-13 12:00; with faults, 0 of 20 runs in time
+      With 1 waiver: finishes Thu 2027-03-11 04:00; with faults, 14 of 20 runs in time
+        Bank: Mon 2027-03-01 01:00
+      With 1 more spare: finishes Thu 2027-03-11 04:00; with faults, 10 of 20 runs in time
+      """,
+  )
+}
+
+test "spares are still offered when everyone has refused, even twice" with scenarios {
+  expect_advice(
+    deadline_json,
+    "--by 2027-03-11 --refused School --refused Bank --refused School",
+    """
+      Deadline: 2027-03-11
+      As it stands: finishes Sat 2027-03-13 12:00; with faults, 0 of 20 runs in time
+      With every waiver: not in time
+      With 1 more spare: finishes Thu 2027-03-11 04:00; with faults, 20 of 20 runs in time
+      """,
   )
 }
