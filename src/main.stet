@@ -48,7 +48,7 @@ data Sample {
 Run is cli.Cli { waive as "--waive NAME", spares as "--spares N" }
 
 Advise is cli.Cli {
-  by as "--by DATE", waive as "--waive NAME", spares as "--spares N"
+  by as "--by DATE", waive as "--waive NAME", refused as "--refused NAME", spares as "--spares N"
 }
 
 Sample is cli.Cli
