@@ -1,12 +1,14 @@
 // These tests run the real main on a simulated machine.
+import arrays
 import server/scenarios { CommandResult, run_command, write_file }
 import ./campaign_file { ServerEntry }
 import ./fixtures {
   crowded_json, deadline_json, lone_json_with, small_json, small_json_with, three_freezes_json,
   with_changes,
 }
+import ./rehearsal { Question }
 import ./report { expect_one_story }
-import ./worlds { Hardware, Small, Tenant, Weather, World }
+import ./worlds { DayCount, FrozenDays, Hardware, Small, Tenant, Weather, Weekday, World }
 
 const small_output: [u8] = embed "../test/small.out"
 
@@ -459,4 +461,65 @@ test "spares are still offered when everyone has refused, even twice" with scena
       With 1 more spare: finishes Thu 2027-03-11 04:00; with faults, 20 of 20 runs in time
       """,
   )
+}
+
+fn ask(question: Question) {
+  var options = "--by {worlds.date(question.by)} --spares {question.spares}"
+  for customer in question.waived { options.add(" --waive c{customer}") }
+  for customer in question.refused { options.add(" --refused c{customer}") }
+  file = campaign_file.CampaignFile { ..question.world.file(), faults: question.faults }
+  with_tool(() => {
+    result = run_command("advise - {options}", input: json.encode(file))
+    expect result.stderr.is_empty()
+    question.expect_answer(result.stdout, result.exit_code)
+  })
+}
+
+test "advice on any campaign holds up when it's tried" (
+  world: World,
+  weather: Weather?,
+  days: DayCount,
+  waived: Small?,
+  refused: Small?,
+  spares: Small,
+) with scenarios {
+  set_time_limit(120s)
+  known = [0, 1, 2, 3].filter(n => n < world.tenants.size)
+  ask(Question {
+    world,
+    faults: weather?.faults() else Faults {},
+    by: world.first_day + days % (world.more_days + 1),
+    waived: known.filter(n => waived is some(id) and id == n),
+    refused: known.filter(n => refused is some(id) and id == n and refused != waived),
+    spares,
+  })
+}
+
+// Freezes seldom decide whether a drawn campaign is in time, so here everyone starts with one.
+test "it does when freezes are all that's in the way" (
+  tenants: [(Tenant, DayCount); 4],
+  is_required: [Bool; 4],
+  days: Weekday,
+  refused: Small?,
+) with scenarios {
+  set_time_limit(120s)
+  world = World {
+    more_days: 20,
+    is_required,
+    servers: arrays.map([0, 1, 2, 3], version => Hardware { version, extra_room: 10 }),
+    tenants: tenants[..].map(((tenant, more)) => Tenant {
+      ..tenant,
+      periods: [:timed(:daily, (22, 30), (4, 0), none)],
+      freezes: [FrozenDays { first: 0, more }],
+    }),
+  }
+
+  ask(Question {
+    world,
+    faults: Faults { failed_move_percent: 30 },
+    by: days + 2,
+    waived: [],
+    refused: if refused is some(id) { [id] } else { [] },
+    spares: 0,
+  })
 }
