@@ -39,6 +39,50 @@ pub fn advise(
   deadline: Minute,
   refused: [CustomerId],
 ) -> Advice {
+  claim result.deadline == deadline and result.as_it_stands.finish == finish_time(campaign)
+
+  // Advice is true: the run finishes when promised, in time, and needs all that's advised.
+  claim if result.waivers is some(offer) {
+    listed = offer.list.map(waiver => waiver.customer)
+    offer.forecast.finish == finish_time(with_waivers(campaign, listed))
+      and offer.forecast.finish is some(at)
+      and at <= deadline
+      and every id in listed {
+        not is_enough(campaign, listed.filter(other => other != id), deadline)
+      }
+  }
+
+  claim if result.spares is some(offer) {
+    offer.forecast.finish == finish_time(with_spares(campaign, offer.count))
+      and offer.forecast.finish is some(at)
+      and at <= deadline
+      and 1 <= offer.count <= 10
+      and not is_in_time(finish_time(campaign), deadline)
+      and every fewer in 1..offer.count {
+        not is_in_time(finish_time(with_spares(campaign, fewer)), deadline)
+      }
+  }
+
+  // Each alternative is offered whenever it's needed and would work.
+  claim if result.is_needed() and result.spares is none and not campaign.servers.is_empty() {
+    every count in 1..=10 {
+      not is_in_time(finish_time(with_spares(campaign, count)), deadline)
+    }
+  }
+
+  claim if result.is_needed() and result.waivers is none {
+    not is_enough(campaign, askable(campaign, refused), deadline)
+      and every id in askable(campaign, refused) { not is_enough(campaign, [id], deadline) }
+  }
+
+  // Nobody is asked who has refused, or has no freeze to waive.
+  claim if result.waivers is some(offer) {
+    every waiver in offer.list {
+      not refused.has(waiver.customer)
+        and not campaign.customers[waiver.customer].calendar.freezes.is_empty()
+    }
+  }
+
   var advice = Advice { deadline, as_it_stands: forecast(campaign, faults, deadline) }
   if not advice.is_needed() { return advice }
 
@@ -79,6 +123,13 @@ fn forecast(campaign: Campaign, faults: Faults, deadline: Minute) -> Forecast {
 
 // A customer that's already waived has no freezes left.
 fn askable(campaign: Campaign, refused: [CustomerId]) -> List<CustomerId> {
+  claim every id: CustomerId {
+    result.has(id)
+      == (campaign.customers.get(Int(id)) is some(customer)
+        and not customer.calendar.freezes.is_empty()
+        and not refused.has(id))
+  }
+
   var ids = List<CustomerId>()
   for id: CustomerId, customer in campaign.customers {
     if not customer.calendar.freezes.is_empty() and not refused.has(id) { ids.push(id) }
@@ -98,6 +149,18 @@ fn choose_waivers(
   askable: [CustomerId],
   deadline: Minute,
 ) -> List<CustomerId>? {
+  claim match result {
+    some(chosen) => is_enough(campaign, chosen, deadline) and every id in chosen { askable.has(id) }
+    none => not is_enough(campaign, askable, deadline)
+      and every id in askable { not is_enough(campaign, [id], deadline) }
+  }
+
+  claim if result is some(chosen) and not is_enough(campaign, [], deadline) {
+    every id in chosen {
+      not is_enough(campaign, chosen.filter(other => other != id), deadline)
+    }
+  }
+
   if best_single_waiver(campaign, askable, deadline) is some(id) { return [id] }
   if not is_enough(campaign, askable, deadline) { return none }
   drop_needless_waivers(campaign, askable, deadline)
@@ -105,6 +168,11 @@ fn choose_waivers(
 
 // A tie goes to the first.
 fn best_single_waiver(campaign: Campaign, askable: [CustomerId], deadline: Minute) -> CustomerId? {
+  claim match result {
+    some(id) => askable.has(id) and is_enough(campaign, [id], deadline)
+    none => every id in askable { not is_enough(campaign, [id], deadline) }
+  }
+
   finishes = parallel.map(askable, id => finish_time(with_waivers(campaign, [id])))
   var best: (CustomerId, Minute)? = none
   for place, finish in finishes {
@@ -124,10 +192,25 @@ fn drop_needless_waivers(
   enough: [CustomerId],
   deadline: Minute,
 ) -> List<CustomerId> {
+  proved require is_enough(campaign, enough, deadline)
+
+  claim is_enough(campaign, result, deadline) and every id in result { enough.has(id) }
+  claim every id in result {
+    not is_enough(campaign, result.filter(other => other != id), deadline)
+  }
+
   var kept = copy enough
   loop {
+    invariant is_enough(campaign, kept, deadline) and every id in kept { enough.has(id) }
+
     before = copy kept
-    for id in before {
+    for place, id in before {
+      invariant is_enough(campaign, kept, deadline) and every other in kept { enough.has(other) }
+      invariant kept.size < before.size
+        or (kept == before and every tried in before[..place] {
+          not is_enough(campaign, before.filter(other => other != tried), deadline)
+        })
+
       others = kept.filter(other => other != id)
       if is_enough(campaign, others, deadline) { kept = others }
     }
@@ -147,6 +230,14 @@ fn exceptions(campaign: Campaign, id: CustomerId, timeline: [Entry]) -> List<Min
 
 // Another spare changes the plan, and not always for the better, so each count is tried in turn.
 fn fewest_spares(campaign: Campaign, deadline: Minute) -> Size? {
+  claim if result is some(count) {
+    1 <= count <= 10 and is_in_time(finish_time(with_spares(campaign, count)), deadline)
+  }
+
+  claim every fewer in 1..(result else 11) {
+    not is_in_time(finish_time(with_spares(campaign, fewer)), deadline)
+  }
+
   for count in 1..=max_more_spares {
     if is_in_time(finish_time(with_spares(campaign, count)), deadline) { return count }
   }

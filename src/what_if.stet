@@ -10,6 +10,7 @@ spec fn only_loses_freezes(before: Customer, after: Customer) -> Bool {
 pub fn with_waivers(campaign: Campaign, waived: [CustomerId]) -> Campaign {
   // A waiver lifts that customer's freezes, and changes nothing else.
   claim result == Campaign { ..campaign, customers: result.customers }
+  claim if waived.is_empty() { identical(result, campaign) }
   claim result.customers.size == campaign.customers.size
   claim every id: CustomerId {
     if campaign.customers.get(Int(id)) is some(before) {
