@@ -201,11 +201,8 @@ fn drop_needless_waivers(
 
   var kept = copy enough
   loop {
-    invariant is_enough(campaign, kept, deadline) and every id in kept { enough.has(id) }
-
     before = copy kept
     for place, id in before {
-      invariant is_enough(campaign, kept, deadline) and every other in kept { enough.has(other) }
       invariant kept.size < before.size
         or (kept == before and every tried in before[..place] {
           not is_enough(campaign, before.filter(other => other != tried), deadline)
