@@ -4,11 +4,12 @@ Simulates a campaign that carries customers through software versions. Each serv
 version. A controller moves customers between servers in their own maintenance windows, and
 reinstalls emptied servers to make room for the next arrivals, while conversions fail, nodes crash
 and messages go astray. The program prints the timeline, and names the customers whose freezes tie
-up nearly empty machines.
+up nearly empty machines. It also says which waivers or spare servers would meet a deadline.
 
     stet build
     tmp/main run examples/small.json
     tmp/main sample --customers 300 | tmp/main run - --seed 2 --summary
+    tmp/main advise examples/deadline.json --by 2027-03-11
     tmp/main check examples/small.json
 
 The first run prints this, among other things:
@@ -23,6 +24,36 @@ The first run prints this, among other things:
 
 The same file and seed always give the same run, and `--no-faults` shows the run without its faults.
 The exit code is 0 if the campaign finished, 1 if its time ran out, and 2 for bad input.
+
+## Meeting a deadline
+Both `run` and `advise` take two options, which act as if the file had been edited:
+- `--waive NAME` lifts that customer's freezes, and can be repeated.
+- `--spares N` adds 0 to 1,000 empty servers, each with the last version and the largest capacity
+  in the file. They're named `spare-1`, `spare-2` and so on, skipping names that are taken.
+
+`advise` starts from the campaign as it stands with those. `--by DATE` sets the deadline, which is
+`last_day` by default. A run is in time if it finishes by the midnight that ends that date.
+`--refused NAME` rules out that customer's waiver, and can be repeated. The command at the top prints:
+
+    Deadline: 2027-03-11
+    As it stands: finishes Sat 2027-03-13 12:00; with faults, 0 of 20 runs in time
+    With 1 waiver: finishes Thu 2027-03-11 03:30; with faults, 20 of 20 runs in time
+      School: Mon 2027-03-01 01:00
+    With 1 more spare: finishes Thu 2027-03-11 04:00; with faults, 20 of 20 runs in time
+
+Every choice and time comes from runs without faults. The count is of seeds 1 to 20 with the file's
+faults. A campaign that's late as it stands is offered two separate alternatives:
+- **Waivers.** If one is enough, it's the one that finishes earliest, then the first in the file.
+  Otherwise, if all of them together are enough, it's a list from which no single customer can be
+  dropped. **That needn't be the shortest list.** Each customer's line has the exceptions to ask
+  for: the start of each move whose estimate and retreat overlap one of its freezes.
+- **Spares.** It's the fewest, from 1 to 10, that are enough with no further waivers.
+
+A waiver changes the whole plan, and not always for the better. So a customer's line can say `none`,
+and `With every waiver: not in time` doesn't rule out that some smaller group would do.
+
+`advise` exits with 0 if the campaign is in time as it stands or by either alternative, 1 if it
+isn't, and 2 for bad input. It takes about 2 seconds for a sample of 300, and 40 for 1,000.
 
 ## The campaign file
 See [examples/small.json](examples/small.json), or the output of `sample`. Times are in UTC, and a
@@ -56,6 +87,8 @@ each server follows, and [controller.stet](src/controller.stet) and
 [planner.stet](src/planner.stet) have the controller's. [simulation.stet](src/simulation.stet) runs
 them over [network.stet](src/network.stet). The servers check every order, so safety doesn't depend
 on the controller. All nodes share one clock, and a crash doesn't damage what a node has stored.
+[what_if.stet](src/what_if.stet) applies waivers and spares, and [advice.stet](src/advice.stet)
+tries them by running the campaign again.
 
 ## What's proved
 These hold of the servers' rules, whatever the controller orders, however messages are lost,
@@ -94,8 +127,20 @@ version would really have been emptied, are only tested.
 It's also proved that the calendar finds the first time at which a move fits, whenever there is one,
 and that the version that the planner aims for skips no required one.
 
+These hold of waivers, spares and the advice that's worked out, whenever the runs end:
+- A waiver lifts that customer's freezes, and changes nothing else in the campaign. Spares follow
+  the file's servers, have the last version and the largest capacity, and change nothing else.
+- Without faults, a run with the advised waivers, or spares, finishes just when promised and by the
+  deadline. It misses the deadline if any one waiver is dropped, or with any fewer spares.
+- No waiver is advised for a customer that has refused, or has no freeze.
+- A late campaign is offered waivers if one alone or all together are enough, and spares if it has a
+  server and 1 to 10 are enough.
+
+Those proofs take a run's finish from the same few lines as the advice does. That `run` prints that
+same time is only tested.
+
 The claims are in host.stet, [handover.stet](src/handover.stet), [holdups.stet](src/holdups.stet),
-calendar.stet, campaign.stet and fleet.stet.
+what_if.stet, advice.stet, calendar.stet, campaign.stet and fleet.stet.
 
 ## What's checked as it runs
 A file is refused if a server starts with more than its capacity, and each server checks that again
@@ -116,6 +161,10 @@ and times to the minute, and both windows and freezes may touch or overlap.
   ([story.tests](src/story.tests)), and the summary and the exit code have to follow from it
   ([report.tests](src/report.tests)). What the timeline doesn't show, such as the counts of messages
   and the length of a holdup, is compared with the simulator's own state.
+- The rest of the advice: reading the options, the spares' names, which single waiver is best, the
+  exceptions, the counts with faults, and what's printed. For drawn campaigns, the printed advice is
+  tried on files that are edited by hand ([rehearsal.tests](src/rehearsal.tests)), and `run` with
+  the options has to print just what it does for such a file.
 - That the controller orders moves, and that a campaign finishes. It's tested that without faults a
   lone customer leaves in the first minute that it has both room and time, and that one spare is
   enough when the servers are all of one size. The planner is a heuristic, and with no spare or
