@@ -1,5 +1,4 @@
 // These tests run the real main on a simulated machine.
-import arrays
 import server/scenarios { CommandResult, run_command, write_file }
 import ./campaign_file { ServerEntry }
 import ./fixtures {
@@ -495,6 +494,8 @@ test "advice on any campaign holds up when it's tried" (
   })
 }
 
+fn server_on(version: Small) -> Hardware { Hardware { version, extra_room: 10 } }
+
 // Freezes seldom decide whether a drawn campaign is in time, so here everyone starts with one.
 test "it does when freezes are all that's in the way" (
   tenants: [(Tenant, DayCount); 4],
@@ -506,7 +507,7 @@ test "it does when freezes are all that's in the way" (
   world = World {
     more_days: 20,
     is_required,
-    servers: arrays.map([0, 1, 2, 3], version => Hardware { version, extra_room: 10 }),
+    servers: [server_on(0), server_on(1), server_on(2), server_on(3)],
     tenants: tenants[..].map(((tenant, more)) => Tenant {
       ..tenant,
       periods: [:timed(:daily, (22, 30), (4, 0), none)],
