@@ -33,7 +33,7 @@ Both `run` and `advise` take two options, which act as if the file had been edit
 
 `advise` starts from the campaign as it stands with those. `--by DATE` sets the deadline, which is
 `last_day` by default. A run is in time if it finishes by the midnight that ends that date.
-`--refused NAME` rules out that customer's waiver, and can be repeated. The command at the top prints:
+`--refused NAME` rules out that customer's waiver, and can be repeated. The command above prints:
 
     Deadline: 2027-03-11
     As it stands: finishes Sat 2027-03-13 12:00; with faults, 0 of 20 runs in time
