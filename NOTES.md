@@ -1,9 +1,11 @@
 # Notes
 
 ## Open questions
-- **May advice take the spares past 1,000?** It may. With `--spares 995` it still tries 10 more,
-  though `run --spares` stops at 1,000, so the rest would have to be written into the file. The
-  alternative is to try fewer, and say that 10 aren't enough when they are.
+- **What should happen to a `one_move` customer with a required version before the last?** The
+  ticket sends it straight to the last version, but rule 2 forbids that. Today it's never moved, so
+  the campaign ends unfinished, and its row in the summary gives that reason, in words that are new.
+  This is common: it's so for every customer on 7.0 or 7.1 in the sample. The alternatives are to
+  stop at each required version, which breaks its contract, or to refuse the file.
 
 ## Rules that must always hold
 1. A customer is taken offline only if its estimated move and its retreat both fit, back to back,
@@ -17,7 +19,11 @@
 7. Advice is true: `run --no-faults` with the advised waivers, or spares, finishes just when
    promised, by the deadline, and misses it if any one of them is dropped.
 8. A waiver lifts only that customer's freezes. Its windows, everyone else's freezes and every other
-   rule still hold.
+   rule still hold, `one_move` among them.
+9. A customer with `one_move` is never taken offline just to make room for others. It only leaves
+   an older version for the last one, so at most one of its moves arrives.
+10. A file in which no customer has `one_move` set to true gets the same answers as it did before
+    there was such a field.
 
 ## Other rules
 - Both a reinstall and the transfer of a customer's data are conversions that can fail.
@@ -30,6 +36,10 @@
   spare isn't used up without freeing another.
 - While someone is waiting for room, a customer may be moved to its own version or an optional
   newer one, to empty its server. That move needs a window like any other.
+- A server isn't emptied that way if a `one_move` customer would be left on it: one that has the
+  last version, can't reach it in one move, or has no room or no window in the coming week.
+- A `one_move` customer gets no priority for room, and may be put on a server that another customer
+  later needs emptied.
 - A customer may make several moves in one window.
 - A move and its retreat also have to fit before the campaign ends.
 - A transfer is given up when only the time to retreat is left in the window.
@@ -52,6 +62,8 @@
   customer has rested and has somewhere to go.
 - A customer has somewhere to go if another server has room for it, and either is in use on a
   version that it may move to, or is empty. An empty one may have to be reinstalled first.
+- A `one_move` customer may only move to the last version. If it's there already, or a required
+  version is in the way, it has nowhere to go, so its freezes are never blamed.
 - That room is judged while the customer waits for the window, whoever gets it in the end. So a
   freeze can be named though the room would have gone anyway, and isn't named if the room went
   before its machine was nearly empty.
@@ -63,6 +75,8 @@
   and left it no other before the campaign ended. Its machine needn't be nearly empty.
 - A file has to be valid as it's written, before `--waive` and `--spares` change it.
 - `--spares 0` adds nothing, so it's accepted for a file with no servers.
+- Advice may take the spares past 1,000. With `--spares 995` it still tries 10 more, though
+  `run --spares` stops at 1,000, so the rest would have to be written into the file.
 - A customer without a freeze may be waived or refused, which changes nothing.
 - A customer can be asked for a waiver if it has any freeze, even one outside the campaign.
 - A list of several waivers is found by starting from all that can be asked for, and dropping each
