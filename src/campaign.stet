@@ -21,6 +21,7 @@ pub data Customer {
   move_minutes: Amount,
   retreat_minutes: Amount,
   calendar: Calendar,
+  is_one_move: Bool,  // Its contract allows one outage for the whole upgrade.
 }
 
 pub data Campaign {

@@ -17,7 +17,10 @@ pub data CustomerEntry {
   retreat_minutes: Amount,
   windows: List<Text>,
   freezes: List<FreezeEntry> = [],
+  one_move: Bool? = none,  // This is optional so that a sample leaves it out.
 }
+
+pub CustomerEntry is Json { null_is_none = false }
 
 pub data CampaignFile {
   first_day: time.Date,
@@ -123,6 +126,7 @@ fn CustomerEntry.to_customer(self, home: ServerId) -> Customer {
     move_minutes: @move_minutes,
     retreat_minutes: @retreat_minutes,
     calendar: Calendar { windows, freezes },
+    is_one_move: @one_move else false,
   }
 }
 

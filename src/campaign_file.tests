@@ -54,3 +54,15 @@ test "a bad or misspelled field is named" {
   expect complaint("Acme", `A\nB`).contains("control characters")
   expect complaint("freezes", "freeze").contains("freeze")
 }
+
+test "one_move is false unless it's set" {
+  value = each(true, false)
+  campaign = small([(`"size": 30`, "\"size\": 30, \"one_move\": {value}")])
+  expect campaign.customers.map(customer => customer.is_one_move) == [false, value, false]
+}
+
+test "any other value of one_move is refused by name" {
+  value = each(`"yes"`, `"true"`, "1", "0", "null", "[]", `{}`)
+  expect complaint(`"size": 30`, "\"size\": 30, \"one_move\": {value}")
+    .contains("customers[1].one_move")
+}

@@ -51,6 +51,7 @@ test "a sample can be piped into a run" with scenarios {
   with_tool(() => {
     file = run_command("sample --customers 20").stdout
     expect run_command("run - --summary", input: file).exit_code == 0
+    expect file.contains(`"freezes": []`) and not file.contains("one_move")
   })
 }
 
