@@ -61,6 +61,18 @@ pub fn Campaign.allows_step(self, from: VersionId, to: VersionId) -> Bool {
   from <= to and every between in Int(from) + 1..Int(to) { not @versions[between].is_required }
 }
 
+// A one_move customer only leaves an older version for the last. It can't skip a required one.
+pub spec fn Campaign.may_move(self, customer: Customer, from: VersionId, to: VersionId) -> Bool {
+  @skips_nothing(from, to)
+    and if customer.is_one_move { from < to and Int(to) == @versions.size - 1 }
+}
+
+pub fn Campaign.allows_move(self, customer: Customer, from: VersionId, to: VersionId) -> Bool {
+  claim result == @may_move(customer, from, to)
+
+  @allows_step(from, to) and (not customer.is_one_move or (from != to and to == @target()))
+}
+
 // Returns the furthest version that a customer can reach in one move.
 pub fn Campaign.next_stop(self, from: VersionId) -> VersionId {
   claim if from <= @target() { @skips_nothing(from, result) }

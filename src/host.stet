@@ -138,13 +138,14 @@ pub fn Host.recovery(self) -> List<Input> {
 pub fn Host.handle(edit self, campaign: Campaign, now: Minute, input: Input) -> Reaction {
   require input.is_for(@id)
 
-  // A customer goes offline only for a move that fits its window and skips no required version.
+  // A customer goes offline only for a move that fits its window, skips no required version and
+  // keeps to any `one_move`.
   claim every id: CustomerId {
     if (old self).stay(id) == :living and @stay(id) != :living {
       @stay(id) is some(:away(move, deadline))
         and leaves_time_to_retreat(campaign.customer(id), now, deadline)
         and @system is :running(version)
-        and campaign.skips_nothing(version, move.version)
+        and campaign.may_move(campaign.customer(id), version, move.version)
     }
   }
 
@@ -302,7 +303,7 @@ fn Host.may_start(self, campaign: Campaign, now: Minute, move: Move) -> Bool {
   customer = campaign.customers[move.customer]
   @stay(move.customer) == :living
     and @system is :running(version)
-    and campaign.allows_step(version, move.version)
+    and campaign.allows_move(customer, version, move.version)
     and now + customer.minutes_needed() <= campaign.end
     and customer.calendar.fits(now, customer.minutes_needed())
 }

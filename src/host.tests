@@ -110,6 +110,25 @@ test "the source won't skip a required version" {
   expect scene.relay(:reserve(move)).send == :settled(move, :failed(:canceled))
 }
 
+test "a one_move customer only leaves an older version for the last, and skips no required one" {
+  from = each("7.0", "7.1", "8.0", "9.0")
+  to = each("7.0", "7.1", "8.0", "9.0")
+  ash = "\"ash\", \"capacity\": 100, \"version\": \"{from}\""
+  changes: List<(Str, Str)> = [
+    (`"ash", "capacity": 100, "version": "7.0"`, ash),
+    (`"Acme",`, `"Acme", "one_move": true,`),
+  ]
+
+  var scene = Scene(changes, cedar_version: to)
+  move = scene.move
+  reaction = scene.relay(:reserve(move))
+  if from == "8.0" and to == "9.0" {
+    expect reaction.job == :transfer(move)
+  } else {
+    expect reaction.send == :settled(move, :failed(:canceled)) and scene.stays() == (:living, none)
+  }
+}
+
 test "the destination refuses the wrong version, and a customer that doesn't fit" {
   var scene = Scene()
   wrong = Move { ..scene.move, version: version_id(scene.campaign, "7.1") }

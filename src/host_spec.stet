@@ -141,7 +141,7 @@ spec fn can_send(
   end = now + customer.move_minutes + customer.retreat_minutes
   not host.answered.has(move)
     and host.system is :running(version)
-    and campaign.skips_nothing(version, move.version)
+    and campaign.may_move(customer, version, move.version)
     and end <= campaign.end
     and customer.calendar.permits_all(now, end)
 }
