@@ -84,3 +84,10 @@ pub fn Campaign.next_stop(self, from: VersionId) -> VersionId {
 
   @target()
 }
+
+// Returns the oldest version that the customer may move to, or none if it has to stay where it is.
+// The newest is the next stop.
+pub fn Campaign.nearest_stop(self, customer: Customer, from: VersionId) -> VersionId? {
+  if not customer.is_one_move { return from }
+  if @allows_move(customer, from, @target()) { @target() } else { none }
+}

@@ -1,6 +1,6 @@
 // Campaigns that the tests of several modules share.
 import json
-import ./campaign { Campaign, CustomerId, ServerId, VersionId }
+import ./campaign { Amount, Campaign, CustomerId, ServerId, VersionId }
 import ./campaign_file { CampaignFile, CustomerEntry, ServerEntry, VersionEntry }
 import ./worlds { date }
 
@@ -76,3 +76,36 @@ pub fn crowded_json(customer_count: Size) -> Text {
 
 pub const deadline_json: [u8] = embed "../examples/deadline.json"
 pub const three_freezes_json: [u8] = embed "../test/three_freezes.json"
+
+pub fn client(name: Str, size: Amount, server: Str, window: Str) -> CustomerEntry {
+  CustomerEntry { name, size, server, move_minutes: 30, retreat_minutes: 15, windows: [window] }
+}
+
+// Bank has `one_move`.
+pub fn bank(size: Amount, server: Str) -> CustomerEntry {
+  CustomerEntry { ..client("Bank", size, server, "daily 01:00-03:00"), one_move: true }
+}
+
+pub fn school(size: Amount, server: Str) -> CustomerEntry {
+  client("School", size, server, "daily 14:00-15:00")
+}
+
+// A required version is marked with a star. Each server is a capacity and a version, and they're
+// named a, b, c and so on.
+pub fn fortnight(
+  versions: [Str],
+  servers: [(Amount, Str)],
+  customers: [CustomerEntry],
+) -> CampaignFile {
+  CampaignFile {
+    first_day: date(0),
+    last_day: date(13),
+    versions: versions.map(name => {
+      VersionEntry { name: name.trim_suffix("*"), required: name.ends_with("*") }
+    }),
+    servers: List.filled_by(servers.size, n => {
+      ServerEntry { name: "abcdef"[n..n + 1], capacity: servers[n].0, version: servers[n].1 }
+    }),
+    customers,
+  }
+}

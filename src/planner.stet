@@ -12,11 +12,17 @@ pub data Trip { customer: CustomerId, to: ServerId, start: Minute }
 
 pub data Plan { trips: List<Trip>, reinstalls: List<(ServerId, VersionId)> }
 
-// A customer that could start to move within a week.
-data Traveler { id: CustomerId, size: Int, version: VersionId, start: Minute }
+// A customer that could start to move within a week, to `nearest_stop` or a later version.
+data Traveler {
+  id: CustomerId,
+  size: Int,
+  version: VersionId,
+  nearest_stop: VersionId,
+  start: Minute,
+}
 
 // How soon all of a server's customers could move, if they had room. `not_in_time` means that one
-// of them can't move before the campaign ends.
+// of them can't move before the campaign ends, or may not move at all.
 type Outlook = this_week | later | not_in_time
 
 // The customers of one server that aren't already moving.
@@ -101,16 +107,17 @@ fn find_groups(campaign: Campaign, fleet: Fleet, now: Minute) -> List<Group> {
 
     edit group = groups[view.home]
     group.load += customer.size
+    version = fleet.version_of(id)
+    nearest_stop = campaign.nearest_stop(customer, version) else {
+      group.outlook = :not_in_time
+      continue
+    }
+
     earliest = max(now, view.rests_until)
     length = customer.minutes_needed()
     match customer.calendar.next_start(earliest, campaign.end - length, length) {
       some(start) if start <= earliest + week => {
-        group.travelers.push(Traveler {
-          id,
-          size: customer.size,
-          version: fleet.version_of(id),
-          start,
-        })
+        group.travelers.push(Traveler { id, size: customer.size, version, nearest_stop, start })
       }
       some(_) => if group.outlook is :this_week { group.outlook = :later }
       none => group.outlook = :not_in_time
@@ -206,7 +213,7 @@ fn drain(campaign: Campaign, edit slots: Slots, group: Group) -> List<Trip>? {
   trial[group.server].role = :draining
   for traveler in group.travelers {
     stop = campaign.next_stop(traveler.version)
-    trips.push(try book(campaign, edit trial, traveler, traveler.version, stop))
+    trips.push(try book(campaign, edit trial, traveler, traveler.nearest_stop, stop))
   }
 
   slots = trial

@@ -1,5 +1,6 @@
 import ./calendar { day, hour }
-import ./fixtures { small }
+import ./campaign { Amount }
+import ./fixtures { bank, client, fortnight, school, small }
 
 // Describes the plan on the given day of the campaign, with times in hours since its start.
 fn describe(campaign: Campaign, days: Int = 0) -> List<Text> {
@@ -51,4 +52,27 @@ test "a server is drained only if all of its customers can leave" {
   // Tax Office is frozen at first, so ash has to be the one.
   expect describe(small(changes)) == ["Acme to birch at 142"]
   expect describe(small(changes + [("\"size\": 60", "\"size\": 61")]), days: 15).is_empty()
+}
+
+test "a server isn't drained while a one_move customer on it has no room on the last version" {
+  customers = [bank(10, "a"), school(10, "a"), client("Mill", 70, "b", "Sat 08:00-16:00")]
+  var file = fortnight(["1", "2"], [(80, "1"), (100, "1")], customers)
+  expect describe(file.to_campaign()).is_empty()
+
+  file.customers[0].one_move = false
+  expect describe(file.to_campaign()) == ["Bank to b at 1", "School to b at 14"]
+}
+
+test "a one_move customer isn't booked past a required version, or for a stop on it" {
+  servers: List<(Amount, Str)> = [(100, "1"), (100, "2"), (100, "3")]
+  file = fortnight(["1", "2*", "3"], servers, [bank(10, "a"), school(10, "a")])
+  expect describe(file.to_campaign()) == ["School to b at 14"]
+}
+
+test "no room is made for such a customer, since it couldn't use it" {
+  customers = [bank(95, "a"), school(10, "b"), client("Shop", 10, "c", "Sun 10:00-12:00")]
+  servers: List<(Amount, Str)> = [(100, "1"), (100, "3"), (100, "3")]
+  expect describe(fortnight(["1", "2*", "3"], servers, customers).to_campaign()).is_empty()
+  expect describe(fortnight(["1", "2", "3"], servers, customers).to_campaign())
+    == ["School to c at 14"]
 }
