@@ -750,6 +750,19 @@ test "a waiver doesn't lift one_move, and advice is planned with it" with scenar
   })
 }
 
+test "a one_move customer stays behind a required version, and the summary says why"
+    with scenarios {
+  servers: List<(Amount, Str)> = [(100, "1"), (100, "2"), (100, "3")]
+  file = fortnight(["1", "2*", "3"], servers, [bank(30, "a"), school(60, "a")])
+  with_tool(() => {
+    result = run_command("run -", input: json.encode(file))
+    expect result.exit_code == 1 and not result.stdout.contains("Bank leaves")
+    expect result.stdout.contains(
+      "Not on 3:\n  Bank  a (1)  it may only move once, and can't skip 2\n\n"
+    )
+  })
+}
+
 test "a one_move that's neither true nor false is bad input" with scenarios {
   with_tool(() => {
     write_file("c.json", json.encode(deadlock()).replace(`"one_move":true`, `"one_move":"yes"`))

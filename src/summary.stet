@@ -103,18 +103,23 @@ fn left_behind(simulation: Simulation) -> Text {
     version = home.version() else panic("a server with customers is running")
     if version == campaign.target() { continue }
     place = "{campaign.servers[home.id].name} ({campaign.versions[version].name})"
-    rows.push([customer.name, place, obstacle(simulation, id, campaign.next_stop(version))])
+    rows.push([customer.name, place, obstacle(simulation, id, version)])
   }
 
   section("Not on {campaign.versions[campaign.target()].name}", rows)
 }
 
-fn obstacle(simulation: Simulation, id: CustomerId, stop: VersionId) -> Text {
+fn obstacle(simulation: Simulation, id: CustomerId, version: VersionId) -> Text {
   campaign = simulation.campaign
   customer = campaign.customers[id]
   length = customer.minutes_needed()
   if customer.calendar.next_start_ignoring_freezes(simulation.now, length) is none {
     return "no window has the {duration(length)} that its move and retreat need"
+  }
+
+  stop = campaign.next_stop(version)
+  if campaign.nearest_stop(customer, version) is none {
+    return "it may only move once, and can't skip {campaign.versions[stop].name}"
   }
 
   if simulation.controller.holdups.stranding_freeze(campaign, id) is some(freeze) {
