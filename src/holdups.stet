@@ -151,6 +151,7 @@ fn room_ready_at(
 
   customer = campaign.customers[id]
   version = fleet.version_of(id)
+  nearest = try campaign.nearest_stop(customer, version)
   stop = campaign.next_stop(version)
   var soonest: Minute? = none
   for server: ServerId, machine in campaign.servers {
@@ -160,7 +161,7 @@ fn room_ready_at(
 
     view = fleet.servers[server]
     if loads[server] > 0 {
-      if view.version is some(running) and version <= running <= stop { return now }
+      if view.version is some(running) and nearest <= running <= stop { return now }
       continue
     }
 

@@ -181,3 +181,46 @@ test "a controller that comes back after a freeze doesn't count the days since i
 
   expect holdups.tallies.values() == [Tally { minutes: 20 * day, lowest_load: 10 }]
 }
+
+const one_move = (`"Solo",`, `"Solo", "one_move": true,`)
+
+test "a one_move customer is blamed for a freeze that puts off its one move" {
+  expect blamed(lone([(1, 20)], [one_move])) == ["2027-03-01 to 2027-03-20: 20d"]
+}
+
+test "it isn't on the last version, or behind a required one, where it would stay anyway" {
+  expect blamed(in_the_way([(1, 20)], [one_move])).is_empty()
+
+  required = (`{"name": "2"}`, `{"name": "2", "required": true}, {"name": "3"}`)
+  expect not blamed(lone([(1, 20)], [required])).is_empty()
+  expect blamed(lone([(1, 20)], [required, one_move])).is_empty()
+}
+
+test "room on a server that's in use counts for it only on the last version" {
+  neighbor = `{"name": "Other", "size": 50, "server": "b", `
+    + `"move_minutes": 1, "retreat_minutes": 1, "windows": []},`
+  version = each("1", "1.5", "2")
+  campaign = lone(
+    [(1, 20)],
+    [
+      one_move,
+      (`{"name": "1"}`, `{"name": "1"}, {"name": "1.5"}`),
+      (`"version": "2"`, "\"version\": \"{version}\""),
+      (`"customers": [`, "\"customers\": [{neighbor}"),
+    ],
+  )
+
+  expect blamed(campaign).is_empty() == (version != "2")
+}
+
+test "nor is its neighbor, for a machine on the last version that wouldn't be emptied" {
+  is_one_move = each(true, false)
+  neighbor = "\{\"name\": \"Other\", \"size\": 6, \"server\": \"a\", \"one_move\": {is_one_move}, "
+    + `"move_minutes": 1, "retreat_minutes": 1, "windows": ["daily 01:00-02:00"]},`
+  changes: List<(Str, Str)> = [
+    (`"b", "capacity": 10`, `"b", "capacity": 16`),
+    (`"customers": [`, "\"customers\": [{neighbor}"),
+  ]
+
+  expect blamed(in_the_way([(1, 20)], changes)).is_empty() == is_one_move
+}

@@ -4,7 +4,8 @@ import ./campaign { Campaign, CustomerId, ServerId }
 import ./fleet { Fleet, Loads }
 import ./holdups { Holdup }
 
-// The server has room for the customer, and is empty or runs a version that it may move to.
+// The server has room for the customer, and runs a version that it may move to, or is empty and
+// could be given one.
 pub spec fn could_take(
   campaign: Campaign,
   fleet: Fleet,
@@ -17,11 +18,14 @@ pub spec fn could_take(
   load = loads.get(server) else return false
   home = fleet.customers.get(id)?.home else return false
   if server == home or load + customer.size > machine.capacity { return false }
-  if load <= 0 { return true }
 
   from = fleet.servers.get(home)?.version else return false
+  if load <= 0 {
+    return not customer.is_one_move or campaign.may_move(customer, from, campaign.target())
+  }
+
   to = fleet.servers.get(server)?.version else return false
-  Int(to) < campaign.versions.size and campaign.skips_nothing(from, to)
+  Int(to) < campaign.versions.size and campaign.may_move(customer, from, to)
 }
 
 pub spec fn has_somewhere_to_go(
