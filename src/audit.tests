@@ -3,6 +3,7 @@
 import ./campaign { CustomerId }
 import ./campaign_file { ServerEntry }
 import ./faults { Faults }
+import ./planner
 import ./simulation { Simulation }
 import ./worlds {
   Chance, Days, Diary, FrozenDays, Hardware, Share, Small, Tenant, Weather, Weekday, World, date,
@@ -27,6 +28,7 @@ fn audit_customers(
       version = Int(hosts[server].version() else panic("a customer lives on a blank server"))
       expect version >= seen.version
       for skipped in seen.version + 1..version { expect not world.is_required[skipped] }
+      if world.is_one_move(Int(id)) and server != seen.server { expect version == 3 }
       seen = Sighting { server, version }
       continue
     }
@@ -36,6 +38,7 @@ fn audit_customers(
     expect hosts[seen.server].version().map(version => Int(version)) == seen.version
     if seen.is_online {
       expect diaries[Int(id)].time_left(simulation.now) >= tenant.needs()
+      if world.is_one_move(Int(id)) { expect seen.version < 3 and not world.is_stuck(Int(id)) }
       seen.is_online = false
     }
   }
@@ -45,6 +48,27 @@ fn audit_servers(world: World, simulation: Simulation) {
   for server, host in simulation.hosts.items {
     expect host.rooms.keys().sum(id => Int(world.tenants[Int(id)].size)) <= world.capacity(server)
     expect host.rooms.is_empty() or host.system is :running(_)
+  }
+}
+
+// Every move of a one_move customer that's ordered is to the last version, from an older one.
+// Nobody is sent short of its next stop unless each one_move customer on its server is leaving too.
+fn audit_plan(world: World, simulation: Simulation) {
+  fleet = simulation.controller.fleet
+  plan = planner.plan(simulation.campaign, fleet, simulation.now)
+  for trip in plan.trips {
+    from = Int(fleet.version_of(trip.customer))
+    to = plan.reinstalls.first_where(each => each.0 == trip.to)?.1
+      else fleet.servers[trip.to].version
+      else panic("a blank server is booked")
+    if world.is_one_move(Int(trip.customer)) { expect from < 3 and Int(to) == 3 }
+    if from < Int(to) and (Int(to) == 3 or world.is_required[Int(to)]) { continue }
+
+    for neighbor, view in fleet.customers.items {
+      if view.home == fleet.customers[trip.customer].home and world.is_one_move(neighbor) {
+        expect view.move is not none or plan.trips.any(each => Int(each.customer) == neighbor)
+      }
+    }
   }
 }
 
@@ -70,6 +94,20 @@ test "the rules hold after every step, whatever goes wrong" (
   audit(world, weather.faults(), seed)
 }
 
+test "no plan moves a one_move customer to make room, or others off a server that it stays on" (
+  surroundings: World,
+  one_moves: [Bool; 4],
+  weather: Weather?,
+  seed: Int,
+) {
+  set_time_limit(120s)
+  world = World { ..surroundings, one_moves }
+  var simulation = Simulation(world.campaign(), weather?.faults() else Faults {}, seed)
+  while simulation.step() {
+    if simulation.controller.holdups.checked_at == simulation.now { audit_plan(world, simulation) }
+  }
+}
+
 test "a customer's calendar permits just the minutes that its file does" (
   world: World,
   tenant: Tenant,
@@ -87,6 +125,7 @@ test "a customer's calendar permits just the minutes that its file does" (
 
 // The campaign's only customer is online, and a server on its next version has room for it.
 fn has_room_waiting(world: World, simulation: Simulation) -> Bool {
+  if world.is_stuck(0) { return false }
   hosts = simulation.hosts.items
   id = CustomerId.at(simulation.campaign.customers, 0)
   home = hosts.first_where(host => host.stay(id) == :living) else return false
@@ -116,7 +155,7 @@ test "without faults, a lone customer passes up no minute at which it could move
   }
 }
 
-// Moving one whole server at a time would always finish this campaign.
+// Moving one whole server at a time would always finish this campaign, unless someone is stuck.
 fn finishes_with_one_spare(world: World, faults: Faults = Faults {}) -> Bool {
   var file = world.file()
   file.last_day = date(3650)
@@ -132,7 +171,10 @@ fn finishes_with_one_spare(world: World, faults: Faults = Faults {}) -> Bool {
 test "with servers of one size, one spare is enough" (world: World, failures: Chance) {
   set_time_limit(120s)
   faults = Faults { failed_move_percent: failures, failed_reinstall_percent: failures }
-  expect finishes_with_one_spare(world, faults)
+  expect finishes_with_one_spare(World { ..world, one_moves: none }, faults)
+
+  is_anyone_stuck = List.filled_by(world.tenants.size, n => world.is_stuck(n)).has(true)
+  expect finishes_with_one_spare(world, faults) == not is_anyone_stuck
 }
 
 fn tenant(

@@ -95,6 +95,9 @@ fn Model.offers(self, simulation: Simulation, id: CustomerId) -> List<Minute> {
   var stop = min(current + 1, 3)
   while stop < 3 and not @world.is_required[stop] { stop += 1 }
 
+  is_one_move = @world.is_one_move(Int(id))
+  if is_one_move and (current == 3 or @world.is_stuck(Int(id))) { return [] }
+
   var offers = List<Minute>()
   for server: ServerId, _ in simulation.campaign.servers {
     load = @load(simulation, server)
@@ -104,6 +107,7 @@ fn Model.offers(self, simulation: Simulation, id: CustomerId) -> List<Minute> {
 
     version = version_on(simulation, server)
     if load > 0 {
+      if is_one_move and version != 3 { continue }
       if version is some(running) and current <= running <= stop { offers.push(simulation.now) }
     } else if version != stop {
       offers.push(simulation.now + @world.reinstall_time())

@@ -108,14 +108,16 @@ fn reason(told: Story, ended: Simulation, id: CustomerId) -> Text {
     return "no window has the {span(tenant.needs())} that its move and retreat need"
   }
 
+  var stop = told.version(told.homes[Int(id)]) + 1
+  while stop < 3 and not world.is_required[stop] { stop += 1 }
+  if world.is_stuck(Int(id)) { return "it may only move once, and can't skip v{stop}" }
+
   // src/blame.tests checks which freeze this is.
   if ended.controller.holdups.stranding_freeze(ended.campaign, id) is some(freeze) {
     expect told.outages.all(outage => outage.customer != Int(id) or outage.began < freeze.start)
     return "it's frozen from {freeze_dates(freeze)}"
   }
 
-  var stop = told.version(told.homes[Int(id)]) + 1
-  while stop < 3 and not world.is_required[stop] { stop += 1 }
   has_room = servers.any(server => {
     size = used(told, ended, server)
     (size == 0 or told.versions[server] == stop) and size + tenant.size <= world.capacity(server)

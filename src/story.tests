@@ -152,6 +152,7 @@ fn Story.leave(edit self, customer: Int, to: Int) -> Text {
   expect @is_online(customer) and @is_up(from) and from != to
   expect @version(from) <= @version(to)
   for skipped in @version(from) + 1..@version(to) { expect not @world.is_required[skipped] }
+  if @world.is_one_move(customer) { expect @version(from) < 3 and @version(to) == 3 }
   left = @diaries[customer].time_left(@now)
   expect left >= @world.tenants[customer].needs()
 

@@ -44,7 +44,8 @@ pub data Tenant {
 
 pub data Hardware { version: Small, extra_room: Share }
 
-// The campaign lasts for `more_days` after its first.
+// The campaign lasts for `more_days` after its first. `one_moves` is a pattern that repeats over
+// the tenants, and is optional so that plenty of campaigns have no such customer.
 pub data World {
   first_day: Weekday = 0,
   more_days: DayCount = 13,
@@ -53,6 +54,7 @@ pub data World {
   is_required: [Bool; 4],
   servers: [Hardware; 4],
   tenants: List<Tenant>,
+  one_moves: [Bool; 4]? = none,
 }
 
 pub data Weather { chances: [Chance; 5], max_delay: Minutes, uptime: Hours }
@@ -90,6 +92,16 @@ pub fn World.capacity(self, server: Int) -> Int {
     + @tenants.sum(each => if each.server == server { Int(each.size) } else { 0 })
 }
 
+pub fn World.is_one_move(self, tenant: Int) -> Bool {
+  @one_moves is some(pattern) and pattern[tenant % 4]
+}
+
+// The tenant may only move once, and a required version lies between its first and the last.
+pub fn World.is_stuck(self, tenant: Int) -> Bool {
+  first = @servers[@tenants[tenant].server].version
+  @is_one_move(tenant) and [1, 2].any(version => first < version and @is_required[version])
+}
+
 pub fn World.file(self) -> CampaignFile {
   CampaignFile {
     first_day: date(@first_day),
@@ -100,7 +112,9 @@ pub fn World.file(self) -> CampaignFile {
     servers: List.filled_by(4, n => {
       ServerEntry { name: "s{n}", capacity: @capacity(n), version: "v{@servers[n].version}" }
     }),
-    customers: List.filled_by(@tenants.size, n => @tenants[n].entry("c{n}")),
+    customers: List.filled_by(@tenants.size, n => {
+      CustomerEntry { ..@tenants[n].entry("c{n}"), one_move: @is_one_move(n) }
+    }),
   }
 }
 
