@@ -88,6 +88,15 @@ pub fn Campaign.next_stop(self, from: VersionId) -> VersionId {
 // Returns the oldest version that the customer may move to, or none if it has to stay where it is.
 // The newest is the next stop.
 pub fn Campaign.nearest_stop(self, customer: Customer, from: VersionId) -> VersionId? {
+  claim if from <= @target() {
+    match result {
+      some(nearest) => @may_move(customer, from, nearest) and every to: VersionId {
+        if @may_move(customer, from, to) { nearest <= to }
+      }
+      none => every to: VersionId { not @may_move(customer, from, to) }
+    }
+  }
+
   if not customer.is_one_move { return from }
   if @allows_move(customer, from, @target()) { @target() } else { none }
 }

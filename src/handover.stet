@@ -1,5 +1,5 @@
-// A proof that the servers, together, never lose a customer, run it in two places or take it past
-// a required version.
+// A proof that the servers, together, never lose a customer, run it in two places, take it past a
+// required version or move it twice against its contract.
 //
 // A Cluster runs the real servers against a worse world than the simulator's: the controller may
 // order anything, any message that was ever sent may arrive at any time or never, and any job or
@@ -69,6 +69,18 @@ pub fn Cluster.step(edit self, now: Minute, id: ServerId, input: Input) {
       and @homes.get(customer) is some(new_home)
       and version_at(@hosts, new_home) is some(later)
       and @campaign.skips_nothing(earlier, later)
+  }
+
+  // A one_move customer either stays as it is, or goes from an older version to the last. So it
+  // changes its home once at most.
+  claim every customer, home in old @homes {
+    if @campaign.customers.get(Int(customer)) is some(mover) and mover.is_one_move {
+      last = @campaign.versions.size - 1
+      version_at(old @hosts, home) is some(earlier)
+        and @homes.get(customer) is some(new_home)
+        and version_at(@hosts, new_home) is some(later)
+        and if new_home == home { later == earlier } else { Int(earlier) < Int(later) == last }
+    }
   }
 
   prove every customer, home in @homes { version_at(@hosts, home) is not none } by {

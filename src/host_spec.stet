@@ -9,12 +9,13 @@ pub spec fn leaves_time_to_retreat(customer: Customer, now: Minute, deadline: Mi
     and customer.calendar.permits_all(now, deadline + customer.retreat_minutes)
 }
 
-// A customer's move takes it to the version that it names, and skips no required one on the way.
+// A customer's move takes it to the version that it names, which is one that it may move to.
 pub spec fn is_on_course(campaign: Campaign, host: Host, customer: CustomerId) -> Bool {
   match host.stay(customer) {
     some(:expected(move) | :arriving(move)) => host.system == :running(move.version)
-    some(:away(move, _)) =>
-      host.system is :running(version) and campaign.skips_nothing(version, move.version)
+    some(:away(move, _)) => host.system is :running(version)
+      and campaign.customers.get(Int(customer)) is some(mover)
+      and campaign.may_move(mover, version, move.version)
     some(:living | :returning(_, _)) | none => true
   }
 }
