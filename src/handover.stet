@@ -112,6 +112,22 @@ pub fn Cluster.step(edit self, now: Minute, id: ServerId, input: Input) {
   } by {
     one_stays_responsible(step, server, customer, was.homes.get(customer))
   }
+
+  // A server that held room for anybody still has its version.
+  prove every server: ServerId {
+    if was.hosts.get(server) is some(before) and not before.rooms.is_empty() {
+      version_at(@hosts, server) == version_at(was.hosts, server)
+    }
+  }
+
+  // A home only changes by a move that the customer may make.
+  prove if @homes.get(move.customer) != was.homes.get(move.customer) {
+    was.homes.get(move.customer) == move.from
+      and is_awaited(was.hosts, move)
+      and version_at(@hosts, id) == move.version
+      and version_at(was.hosts, move.from) is some(earlier)
+      and @campaign.skips_nothing(earlier, move.version)
+  }
 }
 
 pub proof fn nobody_is_online_twice(
