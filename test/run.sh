@@ -40,3 +40,10 @@ expect_text out 'Freezes that tied up nearly empty machines'
 sed 's/"lost_message_percent": 2/"lost_message_percent": 100/' large.json > dead.json
 expect_exit 1 "$PROGRAM" run dead.json --summary
 expect_text out '0 arrived, 0 retreated, 0 canceled'
+
+# With no required version, a thousand customers that each ask for one outage finish in one move.
+sed -e 's/"required": true/"required": false/' -e 's/"size":/"one_move": true, "size":/' \
+  large.json > once.json
+expect_exit 0 "$PROGRAM" run once.json
+expect_text out '1000 arrived'
+[ "$(sed -n 's/^.*:..  \(.*\) is online on .* (9\.0)$/\1/p' out | sort -u | wc -l)" -eq 1000 ]
