@@ -4,8 +4,9 @@
 - **What should happen to a `one_move` customer with a required version before the last?** The
   ticket sends it straight to the last version, but rule 2 forbids that. Today it's never moved, so
   the campaign ends unfinished, and its row in the summary gives that reason, in words that are new.
-  This is common: it's so for every customer on 7.0 or 7.1 in the sample. The alternatives are to
-  stop at each required version, which breaks its contract, or to refuse the file.
+  This is common: it's so for every customer on 7.0 or 7.1 in the sample. Its server is never
+  emptied, which can leave others without room. The alternatives are to stop at each required
+  version, which breaks its contract, or to refuse the file.
 
 ## Rules that must always hold
 1. A customer is taken offline only if its estimated move and its retreat both fit, back to back,

@@ -64,7 +64,7 @@ range of dates includes both ends. Sizes and durations are whole numbers from 1 
 | `first_day`, `last_day` | When the campaign runs. |
 | `versions` | Oldest first. Everyone is headed for the last, and has to stop at each that's `required`. |
 | `servers` | Each has a `name`, a `capacity` and a `version`. |
-| `customers` | Each has a `name`, a `size`, a `server`, its estimated `move_minutes` and `retreat_minutes`, its `windows`, and any `freezes`. |
+| `customers` | Each has a `name`, a `size`, a `server`, its estimated `move_minutes` and `retreat_minutes`, its `windows`, any `freezes`, and `one_move`, which is `true` or `false`, and false by default. |
 | `reinstall_minutes` | 120 by default. |
 | `nearly_empty_percent` | A server that's this full or less is nearly empty. It's 25 by default. |
 | `faults` | None by default. |
@@ -81,6 +81,19 @@ those on which it opens, and windows that touch count as one.
 | `hours_between_crashes` | The average for each server, and for the controller. |
 | `max_downtime_minutes` | How long a crash can last. It's 60 by default. |
 
+### A single outage
+A customer with `"one_move": true` goes straight to the last version, in one move, and is never
+taken offline just to make room for others. If it starts on the last version, it stays where it is.
+- It waits until there's room, even if the campaign then ends later, or unfinished.
+- A move that's canceled, or ends in a retreat, doesn't count, and it tries again.
+- Others may be moved to make room for it, or onto its server, but not just to empty a server on
+  which it has to stay.
+- `--waive` doesn't lift `one_move`, and `advise` plans with it.
+
+**It can't skip a required version.** If one lies between its own and the last, it isn't moved at
+all, and the campaign can't finish. The summary says `it may only move once, and can't skip 8.0`.
+Its server stays on the old version, which can leave other customers without room too.
+
 ## How it works
 [protocol.stet](src/protocol.stet) has the messages. [host.stet](src/host.stet) has the rules that
 each server follows, and [controller.stet](src/controller.stet) and
@@ -96,6 +109,8 @@ repeated or reordered, and whenever work fails or is cut short by a crash:
 - A customer is taken offline only if its windows permit, and no freeze covers, every minute of its
   estimated move and its retreat.
 - No customer skips a required version, or goes back to an older one.
+- A customer with `one_move` is only taken offline for a move from an older version to the last, and
+  at most one of its moves arrives.
 - No server holds more than its capacity, counting arrivals and customers that might return.
 - A server is reinstalled only while it holds no room for anybody, and the server on which a
   customer was last online keeps its room until the customer has come online elsewhere.
@@ -115,7 +130,8 @@ These hold whenever the controller first blames a freeze for tying up a machine,
 picture of the servers, which can lag behind:
 - The customer is on that machine, which is nearly empty. If the machine has the last version, it's
   large enough for some customer that doesn't.
-- Another server has room for the customer, and is empty or runs a version that it may move to.
+- Another server has room for the customer, and is empty or runs a version that it may move to. With
+  `one_move`, that's only the last, which the customer doesn't have yet and can reach in one move.
 - The freeze is the customer's own, and covers a time at which its move and retreat would have fit
   its windows, after any rest and before the campaign ends.
 - The customer can't move later in that window, unless it's a day or more later, or at any other
@@ -165,10 +181,13 @@ and times to the minute, and both windows and freezes may touch or overlap.
   exceptions, the counts with faults, and what's printed. For drawn campaigns, the printed advice is
   tried on files that are edited by hand ([rehearsal.tests](src/rehearsal.tests)), and `run` with
   the options has to print just what it does for such a file.
+- That the planner books a `one_move` customer only for the last version, and moves nobody just to
+  empty a server on which it stays. Each plan of a drawn campaign is checked for that (audit.tests).
 - That the controller orders moves, and that a campaign finishes. It's tested that without faults a
   lone customer leaves in the first minute that it has both room and time, and that one spare is
-  enough when the servers are all of one size. The planner is a heuristic, and with no spare or
-  mixed sizes it can stall where a cleverer plan exists. The summary then says who has no room.
+  enough when the servers are all of one size, unless a required version holds back a `one_move`
+  customer. The planner is a heuristic, and with no spare or mixed sizes it can stall where a
+  cleverer plan exists. The summary then says who has no room.
 
 A crash, or a lost or late message, can keep a customer offline past its window, and into a freeze.
 The summary lists each time that it did.
