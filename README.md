@@ -104,56 +104,70 @@ on the controller. All nodes share one clock, and a crash doesn't damage what a 
 tries them by running the campaign again.
 
 ## What's proved
+### The servers
 These hold of the servers' rules, whatever the controller orders, however messages are lost,
 repeated or reordered, and whenever work fails or is cut short by a crash:
-- A customer is taken offline only if its windows permit, and no freeze covers, every minute of its
-  estimated move and its retreat.
+- A customer is taken offline only if its estimated move and its retreat fit in its windows, and
+  overlap none of its freezes.
 - No customer skips a required version, or goes back to an older one.
 - A customer with `one_move` is only taken offline for a move from an older version to the last, and
   at most one of its moves arrives.
 - No server holds more than its capacity, counting arrivals and customers that might return.
-- A server is reinstalled only while it holds no room for anybody, and the server on which a
-  customer was last online keeps its room until the customer has come online elsewhere.
+- A server keeps a customer's room until that customer has come online elsewhere.
+- A server is reinstalled only while it holds no room for anybody, and takes in nobody until a
+  reinstall has succeeded.
 - No customer is online on two servers at once.
-- A customer comes back online only when its transfer has succeeded or its retreat has ended, and a
-  server takes in nobody from the start of a reinstall until one has succeeded.
-- A transfer starts only if its estimate leaves time to retreat. The destination sets an alarm for
-  when only that time is left, and gives the transfer up if it rings.
-- A server that's given a new order, or the next step of a move, carries it out if these rules allow
-  it and there's time before the campaign ends.
+- A customer comes back online only when its transfer has succeeded or its retreat has ended.
+- A transfer starts only if its estimate leaves time to retreat. The destination sets an alarm that
+  leaves that time too, and gives the transfer up if it rings.
+- A server starts a move or a reinstall that it's ordered to, if these rules allow it and the move
+  fits before the campaign ends. It sees a successful move through, and brings the customer back
+  when it hears that a move has failed.
 
-Those proofs stop at the servers' rules. They start from the campaign as it was read, and don't cover
-the simulator that delivers the messages, runs the jobs and rings the alarms. That a server picks up
-its work after a crash, asks again for a lost answer and winds up a canceled move is only tested.
+**A customer isn't always back in time.** A crash, or a lost or late message, can keep it offline
+past its window, and into a freeze. The summary lists each time that happened.
 
+The proofs don't cover reading the file, or the simulator that delivers the messages, runs the jobs
+and rings the alarms. It's also only tested that a server:
+- lets a slow transfer run until just the time to retreat is left
+- reports a failed transfer, and the end of a reinstall
+- picks up its work after a crash, asks again for a lost answer and winds up a canceled move
+
+### Blame
 These hold whenever the controller first blames a freeze for tying up a machine, going by its own
 picture of the servers, which can lag behind:
 - The customer is on that machine, which is nearly empty. If the machine has the last version, it's
   large enough for some customer that doesn't.
 - Another server has room for the customer, and is empty or runs a version that it may move to. With
-  `one_move`, that's only the last, which the customer doesn't have yet and can reach in one move.
-- The freeze is the customer's own, and covers a time at which its move and retreat would have fit
-  its windows, after any rest and before the campaign ends.
-- The customer can't move later in that window, unless it's a day or more later, or at any other
-  time before the freeze ends.
+  `one_move`, the customer also has to be just one move from the last version.
+- The freeze is the customer's own, and takes away a time at which its move and retreat would have
+  fit, after any rest and before the campaign ends.
+- The customer has no other chance to move until the freeze ends. If the same window is still open
+  then, the move is at least a day late.
 
-That a spare could have been reinstalled in time for the window, and that a machine on the last
-version would really have been emptied, are only tested.
+**A freeze that's blamed may have delayed nothing.** The customer might not have been moved without
+it, as when a `one_move` neighbor has to stay on the machine. Use `--waive` to see what it cost.
 
-It's also proved that the calendar finds the first time at which a move fits, whenever there is one,
-and that the version that the planner aims for skips no required one.
+It's only tested that a spare could have been reinstalled in time for the window, that a machine on
+the last version would really have been emptied, and that no freeze is missed.
 
-These hold of waivers, spares and the advice that's worked out, whenever the runs end:
+### Planning
+The calendar finds the first time at which a move fits, whenever there is one, and the version that
+the planner aims for skips no required one. The rest of the planner is only tested.
+
+### Waivers, spares and advice
+These hold of the advice that's worked out, whenever its runs end:
 - A waiver lifts that customer's freezes, and changes nothing else in the campaign. Spares follow
   the file's servers, have the last version and the largest capacity, and change nothing else.
 - Without faults, a run with the advised waivers, or spares, finishes just when promised and by the
   deadline. It misses the deadline if any one waiver is dropped, or with any fewer spares.
 - No waiver is advised for a customer that has refused, or has no freeze.
-- A late campaign is offered waivers if one alone or all together are enough, and spares if it has a
-  server and 1 to 10 are enough.
+- A late campaign is offered waivers if one that can be asked for is enough, or all of those
+  together are. It's offered spares if it has a server, and 1 to 10 are enough.
 
-Those proofs take a run's finish from the same few lines as the advice does. That `run` prints that
-same time is only tested.
+Those proofs rely on the advice's own code to say when a run finished, and whether it was late. It's
+only tested that this agrees with what `run` prints, and that finishing right on the deadline is in
+time.
 
 The claims are in host.stet, [handover.stet](src/handover.stet), [holdups.stet](src/holdups.stet),
 what_if.stet, advice.stet, calendar.stet, campaign.stet and fleet.stet.
@@ -188,6 +202,3 @@ and times to the minute, and both windows and freezes may touch or overlap.
   enough when the servers are all of one size, unless a required version holds back a `one_move`
   customer. The planner is a heuristic, and with no spare or mixed sizes it can stall where a
   cleverer plan exists. The summary then says who has no room.
-
-A crash, or a lost or late message, can keep a customer offline past its window, and into a freeze.
-The summary lists each time that it did.
