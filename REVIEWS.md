@@ -71,7 +71,7 @@ against 30 s with that setting, and a single `run` took 8 s, against 0.1 s.
 README.md or NOTES.md allows each of these, but they could hurt a user. Each was seen.
 1. **A `one_move` customer behind a required version is never moved, and strands others.** This is
    the open question in NOTES.md. With `one_move` on every 15th customer of the sample, 16 can't
-   move, and 106 more are left without room. No waiver or spare that `advise` tries can help.
+   move, and 106 more are left without room. No waiver or spare lets the campaign finish.
 2. **A freeze is blamed for a move that `one_move` rules out.** Take versions 1, 2 (required) and 3,
    and two servers of 100 on 1. One holds Bank (10, `one_move`) and Tax (10, frozen March 1 to 20),
    and the other Mill (85). Tax is named for tying up its server for `20d`. But it may not be moved
