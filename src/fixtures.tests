@@ -1,7 +1,7 @@
 // Campaigns that the tests of several modules share.
 import json
 import ./campaign { Amount, Campaign, CustomerId, ServerId, VersionId }
-import ./campaign_file { CampaignFile, CustomerEntry, ServerEntry, VersionEntry }
+import ./campaign_file { CampaignFile, CustomerEntry, FreezeEntry, ServerEntry, VersionEntry }
 import ./worlds { date }
 
 pub const small_json: [u8] = embed "../examples/small.json"
@@ -88,6 +88,11 @@ pub fn bank(size: Amount, server: Str) -> CustomerEntry {
 
 pub fn school(size: Amount, server: Str) -> CustomerEntry {
   client("School", size, server, "daily 14:00-15:00")
+}
+
+// The days are counted from March 1, and the freeze includes both.
+pub fn frozen(customer: CustomerEntry, first: Int, last: Int) -> CustomerEntry {
+  CustomerEntry { ..customer, freezes: [FreezeEntry { from: date(first), to: date(last) }] }
 }
 
 // A required version is marked with a star. Each server is a capacity and a version, and they're

@@ -3,7 +3,7 @@ import server/scenarios { CommandResult, run_command, write_file }
 import ./campaign { Amount }
 import ./campaign_file { CampaignFile, CustomerEntry, FreezeEntry, ServerEntry }
 import ./fixtures {
-  bank, client, crowded_json, deadline_json, fortnight, lone_json_with, school, small_json,
+  bank, client, crowded_json, deadline_json, fortnight, frozen, lone_json_with, school, small_json,
   small_json_with, three_freezes_json, with_changes,
 }
 import ./rehearsal { Question }
@@ -770,4 +770,41 @@ test "a one_move that's neither true nor false is bad input" with scenarios {
       expect_refusal("{command} c.json", `"customers[0].one_move": must be true or false`)
     }
   })
+}
+
+fn expect_finish(file: CampaignFile, when: Str) {
+  outlook = "As it stands: finishes {when}; with faults, 20 of 20 runs in time"
+  expect_output(file, "advise -", "Deadline: {file.last_day}\n{outlook}")
+}
+
+// Returns the moves that `run` prints for the customer, each without what's left of its window.
+fn moves_of(file: CampaignFile, name: Str) -> List<Text> {
+  var moves = List<Text>()
+  with_tool(() => {
+    for line in run_command("run -", input: json.encode(file)).stdout.lines() {
+      if line.contains("  {name} leaves ") { moves.push(line.cut(',').0) }
+    }
+  })
+
+  moves
+}
+
+const saturday_night = "Sat 22:00-04:00"
+
+test "a customer isn't bounced between two servers that could each be emptied" with scenarios {
+  servers: List<(Amount, Str)> = [(130, "1"), (170, "1"), (100, "2"), (5, "1")]
+  var file = fortnight(["1", "2", "3"], servers, [
+    client("Mill", 90, "a", "Mon-Fri 19:00-23:00"),
+    client("Bank", 15, "b", saturday_night),
+    client("Dairy", 10, "b", saturday_night),
+    client("Hotel", 20, "b", saturday_night),
+    client("Cafe", 15, "b", "Sat-Sun 08:00-16:00"),
+    client("Shop", 15, "b", saturday_night),
+    client("Air", 65, "c", saturday_night),
+    frozen(client("Tax", 5, "d", "daily 01:00-03:00"), 0, 60),
+  ])
+
+  file.last_day = worlds.date(305)
+  expect moves_of(file, "Cafe").size <= 3
+  expect_finish(file, "Sat 2027-05-01 03:30")
 }
