@@ -1,5 +1,5 @@
 // A proof that the servers, together, never lose a customer, run it in two places, take it past a
-// required version or move it twice against its contract.
+// required version, move it twice against its contract or bring it back to a server that it left.
 //
 // A Cluster runs the real servers against a worse world than the simulator's: the controller may
 // order anything, any message that was ever sent may arrive at any time or never, and any job or
@@ -13,13 +13,16 @@ import ./protocol { Message, Move, Verdict }
 
 type Hosts = Map<ServerId, Host>
 
-// `homes` has the server on which each customer was last online.
+// `homes` has the server on which each customer was last online. `former_homes` has those that it
+// was online on before, until they've been reinstalled.
 pub type Cluster {
   campaign: Campaign,
   hosts: Hosts,
   sent: Set<Message>,
   homes: Map<CustomerId, ServerId>,
+  former_homes: Set<(CustomerId, ServerId)> = Set(),
 }
+  claim every customer, home in @homes { not @former_homes.has((customer, home)) }
   claim every id, host in @hosts { host.id == id }
   claim every id: ServerId, customer: CustomerId { is_backed(@hosts, id, customer) }
   claim every message in @sent { is_truthful(@hosts, message) }
@@ -90,11 +93,22 @@ pub fn Cluster.step(edit self, now: Minute, id: ServerId, input: Input) {
   if not input.is_for(id) or not is_possible(@sent, input) { return }
   spec was = self
   var host = copy @hosts.get(id) else return
+  was_installing = host.system is :installing(_)
   reaction = host.handle(@campaign, now, input)
   @hosts[id] = host
   if reaction.send is some(message) { @sent.add(message) }
+  if was_installing and host.system is :running(_) {
+    @former_homes.retain(((_, server)) => server != id)
+  }
+
   move = input.move() else return
-  if host.stay(move.customer) == :living { @homes[move.customer] = id }
+  if host.stay(move.customer) == :living {
+    if @homes.get(move.customer) is some(home) and home != id {
+      @former_homes.add((move.customer, home))
+    }
+
+    @homes[move.customer] = id
+  }
 
   spec step = Step { before: was.hosts, after: @hosts, id, input, move }
   prove step.is_legal()

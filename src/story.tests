@@ -36,6 +36,8 @@ pub data Story {
   installing: Map<Int, Int> = Map(),
   // When each customer arrived from each server, which may not have heard of it yet.
   unconfirmed: Map<(Int, Int), Minute> = Map(),
+  // Each customer and a server that it has left, until that has been reinstalled.
+  former_homes: Set<(Int, Int)> = Set(),
   down: Set<Text> = Set(),
   last_restarts: Map<Text, Minute> = Map(),
   outages: List<Outage> = [],
@@ -150,6 +152,7 @@ fn Story.is_up(self, server: Int) -> Bool { not @down.has("s{server}") }
 fn Story.leave(edit self, customer: Int, to: Int) -> Text {
   from = @homes[customer]
   expect @is_online(customer) and @is_up(from) and from != to
+  expect not @former_homes.has((customer, to))
   expect @version(from) <= @version(to)
   for skipped in @version(from) + 1..@version(to) { expect not @world.is_required[skipped] }
   if @world.is_one_move(customer) { expect @version(from) < 3 and @version(to) == 3 }
@@ -181,6 +184,7 @@ fn Story.arrive(edit self, customer: Int) -> Text {
 
   @outages[place].ended = @now
   @unconfirmed[(customer, @homes[customer])] = @now
+  @former_homes.add((customer, @homes[customer]))
   @homes[customer] = to
   expect @load(to) <= @world.capacity(to)
   @counts.arrived += 1
@@ -234,6 +238,7 @@ fn Story.end_install(edit self, server: Int) -> Int {
 fn Story.join(edit self, server: Int) -> Text {
   version = @end_install(server)
   @versions[server] = version
+  @former_homes.retain(pair => pair.1 != server)
   @counts.reinstalled += 1
   "s{server} joins the v{version} pool"
 }
