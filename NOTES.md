@@ -1,12 +1,7 @@
 # Notes
 
 ## Open questions
-- **What should happen to a `one_move` customer with a required version before the last?** The
-  ticket sends it straight to the last version, but rule 2 forbids that. Today it's never moved, so
-  the campaign ends unfinished, and its row in the summary gives that reason, in words that are new.
-  This is common: it's so for every customer on 7.0 or 7.1 in the sample. Its server is never
-  emptied, which can leave others without room. The alternatives are to stop at each required
-  version, which breaks its contract, or to refuse the file.
+None.
 
 ## Rules that must always hold
 1. A customer is taken offline only if its estimated move and its retreat both fit, back to back,
@@ -23,8 +18,8 @@
    rule still hold, `one_move` among them.
 9. A customer with `one_move` is never taken offline just to make room for others. It only leaves
    an older version for the last one, so at most one of its moves arrives.
-10. A file in which no customer has `one_move` set to true gets the same answers as it did before
-    there was such a field.
+10. No customer is moved back to a server that it has left, unless that server has been reinstalled
+    since. A customer has left once it's online elsewhere, so a retreat isn't affected.
 
 ## Other rules
 - Both a reinstall and the transfer of a customer's data are conversions that can fail.
@@ -41,6 +36,7 @@
   last version, can't reach it in one move, or has no room or no window in the coming week.
 - A `one_move` customer gets no priority for room, and may be put on a server that another customer
   later needs emptied.
+- A server isn't reinstalled on the version that it has, just so that a customer could go back.
 - A customer may make several moves in one window.
 - A move and its retreat also have to fit before the campaign ends.
 - A transfer is given up when only the time to retreat is left in the window.

@@ -94,6 +94,14 @@ taken offline just to make room for others. If it starts on the last version, it
 all, and the campaign can't finish. The summary says `it may only move once, and can't skip 8.0`.
 Its server stays on the old version, which can leave other customers without room too.
 
+## What the planner won't do
+**A customer never goes back.** Once it has left a server and come online elsewhere, it isn't moved
+to that server again until the server has been reinstalled. A retreat isn't affected.
+
+**The planner doesn't always find a plan that exists.** With no spare, or servers of mixed sizes, it
+can stall where a cleverer plan would finish, or one in which somebody went back. The summary then
+says who has no room.
+
 ## How it works
 [protocol.stet](src/protocol.stet) has the messages. [host.stet](src/host.stet) has the rules that
 each server follows, and [controller.stet](src/controller.stet) and
@@ -112,6 +120,7 @@ repeated or reordered, and whenever work fails or is cut short by a crash:
 - No customer skips a required version, or goes back to an older one.
 - A customer with `one_move` is only taken offline for a move from an older version to the last, and
   at most one of its moves arrives.
+- No customer comes online on a server that it has left, unless that has been reinstalled since.
 - No server holds more than its capacity, counting arrivals and customers that might return.
 - A server keeps a customer's room until that customer has come online elsewhere.
 - A server is reinstalled only while it holds no room for anybody, and takes in nobody until a
@@ -200,5 +209,5 @@ and times to the minute, and both windows and freezes may touch or overlap.
 - That the controller orders moves, and that a campaign finishes. It's tested that without faults a
   lone customer leaves in the first minute that it has both room and time, and that one spare is
   enough when the servers are all of one size, unless a required version holds back a `one_move`
-  customer. The planner is a heuristic, and with no spare or mixed sizes it can stall where a
-  cleverer plan exists. The summary then says who has no room.
+  customer. Samples 1 to 100 all finish, within a limit on their average time
+  ([samples.sh](test/samples.sh)).

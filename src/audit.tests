@@ -83,6 +83,9 @@ fn audit(world: World, faults: Faults, seed: Int) {
     audit_customers(world, diaries, simulation, edit sightings)
     audit_servers(world, simulation)
   }
+
+  // The planner keeps the rules too, so no server has had to turn a customer away.
+  for host in simulation.hosts.items { expect not host.verdicts.values().has(:failed(:refused)) }
 }
 
 test "the rules hold after every step, whatever goes wrong" (

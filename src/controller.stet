@@ -105,6 +105,11 @@ pub fn Controller.receive(edit self, now: Minute, message: Message) {
     :reinstall_ended(order, version) => {
       if @fleet.servers[order.server].reinstall != order { return }
       @fleet.servers[order.server] = ServerView { version }
+      if version == order.version {
+        for edit view in @fleet.customers.items {
+          view.former_homes.retain(server => server != order.server)
+        }
+      }
     }
     :reserve(_) | :reserved(_) | :transfer(_, _) | :cancel(_) | :verdict(_, _) | :reinstall(_) => {
       panic("that message is for a server")
@@ -119,7 +124,10 @@ fn Controller.close_move(edit self, now: Minute, move: Move, verdict: Verdict) {
   edit view = @fleet.customers[move.customer]
   view.move = none
   match verdict {
-    :arrived => view.home = move.to
+    :arrived => {
+      view.home = move.to
+      view.former_homes.push(move.from)
+    }
     :failed(:refused | :canceled) => {}  // The customer was never offline.
     :failed(:out_of_time | :conversion_failed | :crashed) => view.rests_until = now + rest_minutes
   }

@@ -8,8 +8,14 @@ import ./protocol { Move, Reinstall }
 // when that should be done.
 pub data ServerView { version: VersionId?, reinstall: Reinstall? = none, due: Minute? = none }
 
-// A customer that's moving takes up room both at `home` and at its destination.
-pub data CustomerView { home: ServerId, move: Move? = none, rests_until: Minute }
+// A customer that's moving takes up room both at `home` and at its destination. `former_homes` are
+// the servers that it has left, and that haven't been reinstalled since.
+pub data CustomerView {
+  home: ServerId,
+  move: Move? = none,
+  rests_until: Minute,
+  former_homes: List<ServerId> = [],
+}
 
 pub data Fleet {
   servers: SideTable<ServerId, ServerView>,

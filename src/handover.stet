@@ -8,7 +8,7 @@
 import ./calendar { Minute }
 import ./campaign { Campaign, CustomerId, ServerId, VersionId }
 import ./host { Host, Input, Stay }
-import ./host_spec { changes_only, is_legal_change, is_on_course }
+import ./host_spec { changes_only, is_legal_change, is_on_course, tracks_departures }
 import ./protocol { Message, Move, Verdict }
 
 type Hosts = Map<ServerId, Host>
@@ -23,6 +23,9 @@ pub type Cluster {
   former_homes: Set<(CustomerId, ServerId)> = Set(),
 }
   claim every customer, home in @homes { not @former_homes.has((customer, home)) }
+  claim every id: ServerId, customer: CustomerId {
+    if @former_homes.has((customer, id)) { is_kept_out(@hosts, id, customer) }
+  }
   claim every id, host in @hosts { host.id == id }
   claim every id: ServerId, customer: CustomerId { is_backed(@hosts, id, customer) }
   claim every message in @sent { is_truthful(@hosts, message) }
@@ -127,6 +130,12 @@ pub fn Cluster.step(edit self, now: Minute, id: ServerId, input: Input) {
     one_stays_responsible(step, server, customer, was.homes.get(customer))
   }
 
+  prove every server: ServerId, customer: CustomerId {
+    if is_kept_out(was.hosts, server, customer) { is_kept_out(@hosts, server, customer) }
+  } by {
+    stays_kept_out(step, server, customer)
+  }
+
   // A server that held room for anybody still has its version.
   prove every server: ServerId {
     if was.hosts.get(server) is some(before) and not before.rooms.is_empty() {
@@ -192,6 +201,14 @@ spec fn is_responsible(hosts: Hosts, id: ServerId, customer: CustomerId) -> Bool
   }
 }
 
+// The server knows that the customer has left, or has yet to hear that it arrived.
+spec fn is_kept_out(hosts: Hosts, id: ServerId, customer: CustomerId) -> Bool {
+  host = hosts.get(id) else return false
+  host.departed.has(customer)
+    or (stay_at(hosts, id, customer) is some(:away(move, _))
+      and verdict_on(hosts, move) == :arrived)
+}
+
 // What a server believes about a customer agrees with the other end of its move.
 spec fn is_backed(hosts: Hosts, id: ServerId, customer: CustomerId) -> Bool {
   match stay_at(hosts, id, customer) {
@@ -240,6 +257,8 @@ spec fn Step.is_legal(self) -> Bool {
     and (@input is not :message(message) or is_truthful(@before, message))
     and changes_only(@move, was, now)
     and is_legal_change(@move, @input, was, now)
+    and tracks_departures(was, now)
+    and (was.system is not :installing(_) or now.system == was.system)
     and is_backed(@before, @id, @move.customer)
 }
 
@@ -251,6 +270,12 @@ proof fn stays_backed(step: Step, server: ServerId, customer: CustomerId) {
 proof fn stays_truthful(step: Step, message: Message) {
   require step.is_legal(), is_truthful(step.before, message)
   claim is_truthful(step.after, message)
+}
+
+proof fn stays_kept_out(step: Step, server: ServerId, customer: CustomerId) {
+  require step.is_legal(), is_kept_out(step.before, server, customer)
+  require is_backed(step.before, server, customer)
+  claim is_kept_out(step.after, server, customer)
 }
 
 proof fn stays_asked_for(step: Step, move: Move) {

@@ -4,7 +4,7 @@ import ./calendar { Minute }
 import ./campaign { Amount, Campaign, Customer, CustomerId, ServerId, VersionId }
 import ./host_spec {
   changes_no_move, changes_only, does_its_part, is_honest, is_legal_change, is_on_course,
-  leaves_time_to_retreat, tracks_reinstall,
+  leaves_time_to_retreat, tracks_departures, tracks_reinstall,
 }
 import ./protocol { Failure, Message, Move, Reinstall, Verdict, retry_minutes }
 import ./timeline { Event }
@@ -66,6 +66,8 @@ pub type Host {
   pub readonly capacity: Amount,
   pub readonly system: System,
   pub readonly rooms: Map<CustomerId, Room>,
+  // The customers that have left since the last reinstall, and so may not come back.
+  pub readonly departed: Set<CustomerId> = Set(),
   // These three let the server recognize a message that's repeated or late.
   pub readonly answered: Set<Move> = Set(),
   pub readonly verdicts: Map<Move, Verdict> = Map(),
@@ -73,9 +75,10 @@ pub type Host {
 }
   claim @rooms.values().sum(room => room.size) <= @capacity
   claim @system is :running(_) or @rooms.is_empty()
+  claim every customer in @departed { not @rooms.has(customer) }
 
 pub fn Host.new(campaign: Campaign, id: ServerId) -> Host {
-  claim result.id == id and result.verdicts.is_empty()
+  claim result.id == id and result.verdicts.is_empty() and result.departed.is_empty()
   claim result.capacity == campaign.servers[id].capacity
   claim result.system == :running(campaign.servers[id].first_version)
   claim every customer: CustomerId {
@@ -164,6 +167,9 @@ pub fn Host.handle(edit self, campaign: Campaign, now: Minute, input: Input) -> 
   // Nobody is taken in until a reinstall has ended well.
   claim tracks_reinstall(input, old self, self, result.job)
 
+  // A customer that has left is kept out until then, and no longer.
+  claim tracks_departures(old self, self)
+
   // A transfer starts only if its estimate fits before the deadline, and is given up then.
   claim if result.job is some(:transfer(move)) {
     input is :message(:transfer(_, deadline))
@@ -232,6 +238,7 @@ fn Host.reserve(edit self, campaign: Campaign, move: Move) -> Reaction {
     none => {
       size = campaign.customers[move.customer].size
       if @version() != move.version or @load() + size > @capacity { return @refuse(move) }
+      if @departed.has(move.customer) { return @refuse(move) }
       @rooms[move.customer] = Room { size, stay: :expected(move) }
       Reaction { send: :reserved(move) }
     }
@@ -330,6 +337,7 @@ fn Host.follow_verdict(edit self, move: Move, verdict: Verdict) -> Reaction {
   match verdict {
     :arrived => {
       _ = @rooms.swap_remove(move.customer)
+      @departed.add(move.customer)
       Reaction { send: :settled(move, verdict), event: :released(move) }
     }
     :failed(failure) => {
@@ -370,5 +378,6 @@ fn Host.finish_reinstall(edit self, order: Reinstall, failure: Failure?) -> Reac
   }
 
   @system = :running(order.version)
+  @departed = Set()
   Reaction { send: :reinstall_ended(order, order.version), event: :reinstalled(order) }
 }

@@ -164,6 +164,21 @@ test "neither server is reinstalled while the customer might end up there" {
   expect scene.relay(:reinstall(order)) == Reaction { send: :reinstall_ended(order, order.version) }
 }
 
+test "a server refuses a customer that has left it, until a reinstall has succeeded" {
+  var scene = Scene(cedar_version: "7.0")
+  move = scene.move
+  _ = scene.relay(:reserve(move))
+  _ = scene.relay(scene.at_cedar(:job_done(:transfer(move))).send)
+  back = Move { ..move, number: 2, from: move.to, to: move.from }
+  expect scene.relay(:reserve(back)).send == :settled(back, :failed(:refused))
+
+  order = Reinstall { number: 3, server: move.from, version: move.version }
+  _ = scene.relay(:reinstall(order))
+  _ = scene.at_ash(:job_done(:install(order)))
+  again = Move { ..back, number: 4 }
+  expect scene.relay(:reserve(again)).job == :transfer(again)
+}
+
 test "a crash in a reinstall leaves a blank machine, which takes no customers" {
   var scene = Scene()
   move = scene.move

@@ -87,6 +87,18 @@ pub spec fn tracks_reinstall(input: Input, before: Host, after: Host, job: Job?)
   }
 }
 
+// A server remembers just the customers whose room it has given up, until a reinstall succeeds.
+pub spec fn tracks_departures(before: Host, after: Host) -> Bool {
+  if before.system is :installing(_) and after.system is :running(_) {
+    return after.departed.is_empty()
+  }
+
+  every customer: CustomerId {
+    has_just_left = before.stay(customer) is some(:away(_, _)) and after.stay(customer) is none
+    after.departed.has(customer) == (before.departed.has(customer) or has_just_left)
+  }
+}
+
 // A server takes each step of a move or a reinstall that the rules allow.
 pub spec fn does_its_part(
   campaign: Campaign,
@@ -128,6 +140,7 @@ pub spec fn does_its_part(
 
 spec fn can_take(host: Host, move: Move, customer: Customer) -> Bool {
   not host.verdicts.has(move)
+    and not host.departed.has(move.customer)
     and host.system == :running(move.version)
     and host.rooms.values().sum(room => room.size) + customer.size <= host.capacity
 }

@@ -19,6 +19,7 @@ data Traveler {
   version: VersionId,
   nearest_stop: VersionId,
   start: Minute,
+  former_homes: [ServerId],
 }
 
 // How soon all of a server's customers could move, if they had room. `not_in_time` means that one
@@ -37,8 +38,8 @@ data Group {
 type Role = spare | occupied | receiving | draining
 
 // A server as the plan so far would leave it. Room isn't counted as free until its customer has
-// really left.
-data Slot { version: VersionId?, free: Int, role: Role }
+// really left. A server is ready unless a reinstall is planned or under way.
+data Slot { version: VersionId?, free: Int, role: Role, is_ready: Bool }
 
 type Slots = SideTable<ServerId, Slot>
 
@@ -87,7 +88,12 @@ fn find_slots(campaign: Campaign, fleet: Fleet) -> Slots {
   for id: ServerId, machine in campaign.servers {
     view = fleet.servers[id]
     role: Role = if loads[id] == 0 and view.reinstall is none { :spare } else { :occupied }
-    slots.push(Slot { version: view.version, free: machine.capacity - loads[id], role })
+    slots.push(Slot {
+      version: view.version,
+      free: machine.capacity - loads[id],
+      role,
+      is_ready: view.reinstall is none,
+    })
   }
 
   for view in fleet.customers.items {
@@ -117,7 +123,14 @@ fn find_groups(campaign: Campaign, fleet: Fleet, now: Minute) -> List<Group> {
     length = customer.minutes_needed()
     match customer.calendar.next_start(earliest, campaign.end - length, length) {
       some(start) if start <= earliest + week => {
-        group.travelers.push(Traveler { id, size: customer.size, version, nearest_stop, start })
+        group.travelers.push(Traveler {
+          id,
+          size: customer.size,
+          version,
+          nearest_stop,
+          start,
+          former_homes: view.former_homes,
+        })
       }
       some(_) => if group.outlook is :this_week { group.outlook = :later }
       none => group.outlook = :not_in_time
@@ -151,7 +164,7 @@ fn book_whole_server(
     // A customer that's on its way to some other server may yet come back, so it needs room too.
     leaving = moves.filter(move => move.from == from)
     stop = campaign.next_stop(version)
-    to = set_aside(campaign, edit slots, stop, stop, server => {
+    to = set_aside(campaign, edit slots, stop, stop, [], server => {
       loads[from] - leaving.sum(move => if move.to == server {
         Int(campaign.customers[move.customer].size)
       } else {
@@ -227,17 +240,26 @@ fn book(
   oldest: VersionId,
   newest: VersionId,
 ) -> Trip? {
-  to = try set_aside(campaign, edit slots, oldest, newest, _ => traveler.size)
+  to = try set_aside(
+    campaign,
+    edit slots,
+    oldest,
+    newest,
+    traveler.former_homes,
+    _ => traveler.size,
+  )
   Trip { customer: traveler.id, to, start: traveler.start }
 }
 
 // Sets room aside on the fullest server that runs a version from `oldest` to `newest`. As a last
-// resort, it gives a spare the newest of those.
+// resort, it gives a spare the newest of those. A former home only counts if it's reinstalled
+// first.
 fn set_aside(
   campaign: Campaign,
   edit slots: Slots,
   oldest: VersionId,
   newest: VersionId,
+  former_homes: [ServerId],
   room_needed: fn(ServerId) -> Int,
 ) -> ServerId? {
   var best: (ServerId, (Bool, Bool, Int))? = none
@@ -246,13 +268,18 @@ fn set_aside(
     if slot.role is :draining or slot.free < room_needed(id) { continue }
     needs_reinstall = not slot.runs_one_of(oldest, newest)
     if needs_reinstall and slot.role is not :spare { continue }
+    if slot.is_ready and not needs_reinstall and former_homes.has(id) { continue }
     cost = (slot.role is :spare, needs_reinstall, slot.free)
     if best is not some((_, lowest)) or cost < lowest { best = (id, cost) }
   }
 
   (to, _) = try best
   edit slot = slots[to]
-  if not slot.runs_one_of(oldest, newest) { slot.version = newest }
+  if not slot.runs_one_of(oldest, newest) {
+    slot.version = newest
+    slot.is_ready = false
+  }
+
   slot.free -= room_needed(to)
   slot.role = :receiving
   to

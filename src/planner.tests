@@ -1,10 +1,10 @@
 import ./calendar { day, hour }
 import ./campaign { Amount }
-import ./fixtures { bank, client, fortnight, school, small }
+import ./fixtures { bank, client, customer_id, fortnight, school, server_id, small }
 
 // Describes the plan on the given day of the campaign, with times in hours since its start.
-fn describe(campaign: Campaign, days: Int = 0) -> List<Text> {
-  planned = plan(campaign, Fleet(campaign), campaign.start + days * day)
+fn describe(campaign: Campaign, days: Int = 0, fleet: Fleet? = none) -> List<Text> {
+  planned = plan(campaign, fleet else Fleet(campaign), campaign.start + days * day)
   reinstalls = planned.reinstalls.map(((server, version)) => {
     "{campaign.servers[server].name} gets {campaign.versions[version].name}"
   })
@@ -75,4 +75,16 @@ test "no room is made for such a customer, since it couldn't use it" {
   expect describe(fortnight(["1", "2*", "3"], servers, customers).to_campaign()).is_empty()
   expect describe(fortnight(["1", "2", "3"], servers, customers).to_campaign())
     == ["School to c at 14"]
+}
+
+test "nobody is booked onto a server that it has left, unless that's to be reinstalled" {
+  version = each("1", "2")
+  customers = [school(10, "a"), client("Mill", 70, "c", "Sat 08:00-16:00")]
+  campaign = fortnight(["1", "2"], [(70, "2"), (10, version), (70, "1")], customers).to_campaign()
+  expect describe(campaign).has("School to b at 14")
+
+  var fleet = Fleet(campaign)
+  fleet.customers[customer_id(campaign, "School")].former_homes = [server_id(campaign, "b")]
+  expect describe(campaign, fleet: fleet)
+    == if version == "1" { ["b gets 2", "School to b at 14"] } else { List<Text>() }
 }
