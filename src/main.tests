@@ -808,3 +808,22 @@ test "a customer isn't bounced between two servers that could each be emptied" w
   expect moves_of(file, "Cafe").size <= 3
   expect_finish(file, "Sat 2027-05-01 03:30")
 }
+
+test "a customer takes idle room, and doesn't lose its window to a reinstall" with scenarios {
+  monday = CustomerEntry {
+    ..client("Bank", 10, "b", "Mon 00:00-02:00"),
+    one_move: each(false, true),
+  }
+
+  servers: List<(Amount, Str)> = [(100, "1"), (100, "1"), (100, "2"), (100, "1")]
+  var file = fortnight(["1", "2"], servers, [
+    client("Shop", 50, "a", saturday_night),
+    client("Mill", 80, "b", saturday_night),
+    frozen(monday, 1, 60),
+  ])
+
+  file.last_day = worlds.date(60)
+  expect moves_of(file, "Bank") == ["Mon 2027-03-01 00:00  Bank leaves b (1) for c (2)"]
+  expect simulation.run(file.to_campaign()).tallies().is_empty()
+  expect_finish(file, "Sun 2027-03-07 00:30")
+}
