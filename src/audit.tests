@@ -1,6 +1,6 @@
 // Runs generated campaigns under heavy faults, and checks the rules from outside the nodes. The
 // checks are written from the spec, and read the generated values instead of the Campaign.
-import ./campaign { CustomerId }
+import ./campaign { CustomerId, ServerId }
 import ./campaign_file { ServerEntry }
 import ./faults { Faults }
 import ./planner
@@ -155,6 +155,70 @@ test "without faults, a lone customer passes up no minute at which it could move
     is_running = simulation.step()
     if not could_move { continue }
     for minute in since..simulation.now { expect diary.time_left(minute) < tenant.needs() }
+  }
+}
+
+// Nobody is booked to wait for a reinstall that outlasts its open window, while a ready server on
+// that version has room that's due to nobody. Room may be due to a customer that isn't booked yet,
+// as may a whole server, so this only judges plans that find everybody an upgrade.
+fn audit_waits(world: World, diaries: [Diary], simulation: Simulation) {
+  fleet = simulation.controller.fleet
+  now = simulation.now
+  plan = planner.plan(simulation.campaign, fleet, now)
+  var loads = fleet.loads(simulation.campaign)
+  for id: CustomerId, customer in simulation.campaign.customers {
+    if fleet.customers[id].move is none and Int(fleet.version_of(id)) == 3 { continue }
+    trip = plan.trips.first_where(each => each.customer == id) else return
+    loads[trip.to] += customer.size
+  }
+
+  for trip in plan.trips {
+    tenant = world.tenants[Int(trip.customer)]
+    reinstall = plan.reinstalls.first_where(each => each.0 == trip.to)
+    version = reinstall?.1 else fleet.servers[trip.to].version else panic("a blank one is booked")
+    ready = if reinstall is none {
+      fleet.servers[trip.to].due else continue
+    } else {
+      now + world.reinstall_time()
+    }
+
+    time_left = diaries[Int(trip.customer)].time_left(now)
+    if now < fleet.customers[trip.customer].rests_until or time_left < tenant.needs() { continue }
+    if time_left - max(ready - now, 0) >= tenant.needs() { continue }
+
+    for server: ServerId, _ in simulation.campaign.servers {
+      view = fleet.servers[server]
+      is_ready = view.reinstall is none and not plan.reinstalls.any(each => each.0 == server)
+      if is_ready and view.version == version {
+        expect loads[server] + tenant.size > world.capacity(Int(server))
+      }
+    }
+  }
+}
+
+// Drawn campaigns seldom have two spares, or a window that closes during a reinstall.
+test "no plan lets a window go by for a reinstall, beside ready room that nobody is due to get" (
+  surroundings: World,
+  guests: [(Share, Bool, Small); 4],
+  weather: Weather?,
+  seed: Int,
+) {
+  set_time_limit(120s)
+  var world = World {
+    ..surroundings,
+    tenants: guests[..].map(((size, is_second, hour)) => Tenant {
+      ..tenant(size, if is_second { 1 } else { 0 }),
+      periods: [:timed(:daily, (hour, 0), (1, 0), none)],
+    }),
+  }
+
+  for spare in [2, 3] { world.servers[spare].extra_room = 10 }
+  diaries = world.diaries()
+  var simulation = Simulation(world.campaign(), weather?.faults() else Faults {}, seed)
+  while simulation.step() {
+    if simulation.controller.holdups.checked_at == simulation.now {
+      audit_waits(world, diaries, simulation)
+    }
   }
 }
 
