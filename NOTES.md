@@ -30,6 +30,9 @@ None.
 - Room goes first to the customers of the emptiest servers that could be emptied within a week.
 - Room is always kept for all the customers of one server, if they fit anywhere, so that the last
   spare isn't used up without freeing another.
+- A customer whose window is open waits for a reinstall only if that's due in time for its move, and
+  isn't overdue. Otherwise it takes any room on a ready server of that version that nobody else is
+  due to get. A server that's being emptied for a customer that's waiting has no such room.
 - While someone is waiting for room, a customer may be moved to its own version or an optional
   newer one, to empty its server. That move needs a window like any other.
 - A server isn't emptied that way if a `one_move` customer would be left on it: one that has the

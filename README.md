@@ -206,6 +206,8 @@ and times to the minute, and both windows and freezes may touch or overlap.
   the options has to print just what it does for such a file.
 - That the planner books a `one_move` customer only for the last version, and moves nobody just to
   empty a server on which it stays. Each plan of a drawn campaign is checked for that (audit.tests).
+- That no window is lost to a reinstall, while a ready server has room that nobody else is due to
+  get. Drawn plans in which everybody has an upgrade are checked for that (audit.tests).
 - That the controller orders moves, and that a campaign finishes. It's tested that without faults a
   lone customer leaves in the first minute that it has both room and time, and that one spare is
   enough when the servers are all of one size, unless a required version holds back a `one_move`

@@ -34,8 +34,9 @@ data Group {
   outlook: Outlook = :this_week,
 }
 
-// A spare is empty, and may be given any version.
-type Role = spare | occupied | receiving | draining
+// A spare is empty, and may be given any version. The next spare has room set aside elsewhere for
+// all of its customers. A server is draining if it's being emptied for somebody that's waiting.
+type Role = spare | occupied | receiving | next_spare | draining
 
 // A server as the plan so far would leave it. Room isn't counted as free until its customer has
 // really left. A server is ready unless a reinstall is planned or under way.
@@ -51,6 +52,7 @@ pub fn plan(campaign: Campaign, fleet: Fleet, now: Minute) -> Plan {
   var trips = book_whole_server(campaign, fleet, edit slots, edit groups)
   trips.append(book_upgrades(campaign, edit slots, edit groups))
   trips.append(book_drains(campaign, edit slots, groups))
+  for edit trip in trips { save_window(campaign, fleet, edit slots, edit trip, now) }
   if fleet.has_everyone_arrived(campaign) {
     for edit slot in slots.items {
       if slot.role is :spare { slot.version = campaign.target() }
@@ -172,7 +174,7 @@ fn book_whole_server(
       })
     }) else continue
 
-    slots[from].role = :draining
+    slots[from].role = :next_spare
     travelers = replace(edit group.travelers, [])
     return travelers.map(traveler => Trip { customer: traveler.id, to, start: traveler.start })
   }
@@ -233,6 +235,51 @@ fn drain(campaign: Campaign, edit slots: Slots, group: Group) -> List<Trip>? {
   trips
 }
 
+// Sends a customer to a ready server, if waiting for a reinstall would cost it the window that's
+// open. This comes after all the bookings, so it only takes room that nobody else is due to get.
+fn save_window(campaign: Campaign, fleet: Fleet, edit slots: Slots, edit trip: Trip, now: Minute) {
+  if trip.start > now or slots[trip.to].is_ready { return }
+
+  // The controller plans again at a trip's start, so nobody waits for a reinstall that's overdue.
+  customer = campaign.customers[trip.customer]
+  due = fleet.servers[trip.to].due else (now + campaign.reinstall_minutes)
+  window_end = customer.calendar.closes_at(now, campaign.end)
+  if now < due and due + customer.minutes_needed() <= window_end {
+    trip.start = due
+    return
+  }
+
+  to = find_ready_room(campaign, fleet, slots, trip) else return
+  slots[to].free -= customer.size
+
+  // A spare that nobody needs any more keeps its version.
+  edit unused = slots[trip.to]
+  unused.free += customer.size
+  if unused.free == campaign.servers[trip.to].capacity {
+    unused.version = fleet.servers[trip.to].version
+  }
+
+  trip.to = to
+}
+
+// Returns the fullest ready server that could take the place of the trip's. A spare, or the next
+// one, is the last resort.
+fn find_ready_room(campaign: Campaign, fleet: Fleet, slots: Slots, trip: Trip) -> ServerId? {
+  var candidates = List<ServerId>()
+  for id: ServerId, _ in campaign.servers {
+    slot = slots[id]
+    if slot.is_ready
+        and slot.version == slots[trip.to].version
+        and slot.role is not :draining
+        and slot.free >= campaign.customers[trip.customer].size
+        and not fleet.customers[trip.customer].former_homes.has(id) {
+      candidates.push(id)
+    }
+  }
+
+  candidates.min_by(id => (slots[id].role is :spare | :next_spare, slots[id].free))
+}
+
 fn book(
   campaign: Campaign,
   edit slots: Slots,
@@ -265,7 +312,7 @@ fn set_aside(
   var best: (ServerId, (Bool, Bool, Int))? = none
   for id: ServerId, _ in campaign.servers {
     slot = slots[id]
-    if slot.role is :draining or slot.free < room_needed(id) { continue }
+    if slot.role is :next_spare | :draining or slot.free < room_needed(id) { continue }
     needs_reinstall = not slot.runs_one_of(oldest, newest)
     if needs_reinstall and slot.role is not :spare { continue }
     if slot.is_ready and not needs_reinstall and former_homes.has(id) { continue }

@@ -1,6 +1,8 @@
 import ./calendar { day, hour }
 import ./campaign { Amount }
 import ./fixtures { bank, client, customer_id, fortnight, school, server_id, small }
+import ./fleet { ServerView }
+import ./protocol { Reinstall }
 
 // Describes the plan on the given day of the campaign, with times in hours since its start.
 fn describe(campaign: Campaign, days: Int = 0, fleet: Fleet? = none) -> List<Text> {
@@ -87,4 +89,50 @@ test "nobody is booked onto a server that it has left, unless that's to be reins
   fleet.customers[customer_id(campaign, "School")].former_homes = [server_id(campaign, "b")]
   expect describe(campaign, fleet: fleet)
     == if version == "1" { ["b gets 2", "School to b at 14"] } else { List<Text>() }
+}
+
+// Shop gets c. Mill and Bank get d, which will be ready at 02:00.
+fn beside_idle_room(window: Str, shop_size: Amount = 50) -> Campaign {
+  servers: List<(Amount, Str)> = [(100, "1"), (100, "1"), (100, "2"), (100, "1")]
+  fortnight(["1", "2"], servers, [
+    client("Shop", shop_size, "a", "Sat 22:00-04:00"),
+    client("Mill", 90, "b", "Sat 22:00-04:00"),
+    client("Bank", 10, "b", window),
+  ]).to_campaign()
+}
+
+test "a customer waits for a reinstall only if its move and retreat will still fit" {
+  expect describe(beside_idle_room("Mon 00:00-02:45")).last() == "Bank to d at 2"
+  expect describe(beside_idle_room("Mon 00:00-02:44")).last() == "Bank to c at 0"
+}
+
+test "it doesn't take room that another is due to get" {
+  expect describe(beside_idle_room("Mon 00:00-02:00", 90)).last() == "Bank to c at 0"
+  expect describe(beside_idle_room("Mon 00:00-02:00", 91)).last() == "Bank to d at 0"
+}
+
+test "it doesn't wait for a reinstall that's overdue" {
+  campaign = beside_idle_room("Mon 00:00-12:00")
+  server = server_id(campaign, "d")
+  version = campaign.target()
+  var fleet = Fleet(campaign)
+  fleet.servers[server] = ServerView {
+    version,
+    reinstall: Reinstall { number: 1, server, version },
+    due: campaign.start,
+  }
+
+  expect describe(campaign, fleet: fleet).last() == "Bank to c at 0"
+}
+
+test "it may take room on the server that's to be emptied next, and then no spare is reinstalled" {
+  window = each("Mon 00:00-02:00", "Mon 00:00-03:00")
+  servers: List<(Amount, Str)> = [(100, "1"), (100, "2"), (100, "3"), (100, "1")]
+  customers = [client("Bank", 20, "a", window), school(10, "b")]
+  expect describe(fortnight(["1", "2*", "3"], servers, customers).to_campaign())
+    == if window.ends_with("02:00") {
+      ["School to c at 14", "Bank to b at 0"]
+    } else {
+      ["d gets 2", "School to c at 14", "Bank to d at 2"]
+    }
 }
