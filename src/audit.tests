@@ -1,9 +1,10 @@
 // Runs generated campaigns under heavy faults, and checks the rules from outside the nodes. The
 // checks are written from the spec, and read the generated values instead of the Campaign.
-import ./campaign { CustomerId, ServerId }
+import ./campaign { CustomerId, ServerId, VersionId }
 import ./campaign_file { ServerEntry }
 import ./faults { Faults }
-import ./planner
+import ./fleet { Fleet }
+import ./planner { Plan, Trip }
 import ./simulation { Simulation }
 import ./worlds {
   Chance, Days, Diary, FrozenDays, Hardware, Share, Small, Tenant, Weather, Weekday, World, date,
@@ -51,6 +52,16 @@ fn audit_servers(world: World, simulation: Simulation) {
   }
 }
 
+fn planned_version(fleet: Fleet, plan: Plan, trip: Trip) -> VersionId {
+  plan.reinstalls.first_where(each => each.0 == trip.to)?.1
+    else fleet.servers[trip.to].version
+    else panic("a blank server is booked")
+}
+
+fn is_upgrade(world: World, from: Int, to: Int) -> Bool {
+  from < to and (to == 3 or world.is_required[to])
+}
+
 // Every move of a one_move customer that's ordered is to the last version, from an older one.
 // Nobody is sent short of its next stop unless each one_move customer on its server is leaving too.
 fn audit_plan(world: World, simulation: Simulation) {
@@ -58,11 +69,9 @@ fn audit_plan(world: World, simulation: Simulation) {
   plan = planner.plan(simulation.campaign, fleet, simulation.now)
   for trip in plan.trips {
     from = Int(fleet.version_of(trip.customer))
-    to = plan.reinstalls.first_where(each => each.0 == trip.to)?.1
-      else fleet.servers[trip.to].version
-      else panic("a blank server is booked")
+    to = planned_version(fleet, plan, trip)
     if world.is_one_move(Int(trip.customer)) { expect from < 3 and Int(to) == 3 }
-    if from < Int(to) and (Int(to) == 3 or world.is_required[Int(to)]) { continue }
+    if is_upgrade(world, from, Int(to)) { continue }
 
     for neighbor, view in fleet.customers.items {
       if view.home == fleet.customers[trip.customer].home and world.is_one_move(neighbor) {
@@ -169,14 +178,14 @@ fn audit_waits(world: World, diaries: [Diary], simulation: Simulation) {
   for id: CustomerId, customer in simulation.campaign.customers {
     if fleet.customers[id].move is none and Int(fleet.version_of(id)) == 3 { continue }
     trip = plan.trips.first_where(each => each.customer == id) else return
+    to = planned_version(fleet, plan, trip)
+    if not is_upgrade(world, Int(fleet.version_of(id)), Int(to)) { return }
     loads[trip.to] += customer.size
   }
 
   for trip in plan.trips {
     tenant = world.tenants[Int(trip.customer)]
-    reinstall = plan.reinstalls.first_where(each => each.0 == trip.to)
-    version = reinstall?.1 else fleet.servers[trip.to].version else panic("a blank one is booked")
-    ready = if reinstall is none {
+    ready = if not plan.reinstalls.any(each => each.0 == trip.to) {
       fleet.servers[trip.to].due else continue
     } else {
       now + world.reinstall_time()
@@ -189,7 +198,7 @@ fn audit_waits(world: World, diaries: [Diary], simulation: Simulation) {
     for server: ServerId, _ in simulation.campaign.servers {
       view = fleet.servers[server]
       is_ready = view.reinstall is none and not plan.reinstalls.any(each => each.0 == server)
-      if is_ready and view.version == version {
+      if is_ready and view.version == planned_version(fleet, plan, trip) {
         expect loads[server] + tenant.size > world.capacity(Int(server))
       }
     }
