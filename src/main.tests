@@ -827,3 +827,19 @@ test "a customer takes idle room, and doesn't lose its window to a reinstall" wi
   expect simulation.run(file.to_campaign()).tallies().is_empty()
   expect_finish(file, "Sun 2027-03-07 00:30")
 }
+
+test "a neighbor isn't moved to empty a server, only to take the one_move customer's room"
+    with scenarios {
+  servers: List<(Amount, Str)> = [(60, "1"), (100, "1"), (10, "2"), (20, "1")]
+  var file = fortnight(["1", "2"], servers, [
+    CustomerEntry { ..bank(10, "a"), windows: ["Sun 10:00-12:00"] },
+    client("Shop", 40, "a", "Sat 08:00-16:00"),
+    client("Cafe", 5, "a", "daily 01:00-03:00"),
+    client("Mill", 15, "b", "daily 01:00-03:00"),
+    frozen(client("Tax", 20, "d", "daily 01:00-03:00"), 0, 60),
+  ])
+
+  file.last_day = worlds.date(91)
+  expect moves_of(file, "Bank") == ["Sun 2027-03-07 10:00  Bank leaves a (1) for c (2)"]
+  expect_finish(file, "Sat 2027-05-01 03:30")
+}
