@@ -120,6 +120,36 @@ test "no plan moves a one_move customer to make room, or others off a server tha
   }
 }
 
+// A plan's promise of room doesn't count here. Only where the customers end up does.
+test "no one_move customer is left on a server after somebody was moved just to empty it" (
+  surroundings: World,
+  tenants: [Tenant; 5],
+  one_move: Small,
+  weather: Weather?,
+  seed: Int,
+) {
+  set_time_limit(120s)
+  var one_moves = [false; 4]
+  one_moves[one_move] = true
+  world = World { ..surroundings, tenants: copy tenants[..], one_moves }
+  ended = simulation.run(world.campaign(), weather?.faults() else Faults {}, seed)
+  var homes = world.tenants.map(tenant => Int(tenant.server)), passed_over = Set<Int>()
+  for entry in ended.timeline {
+    if entry.event is :arrived(move) {
+      homes[Int(move.customer)] = Int(move.to)
+      _ = passed_over.swap_remove(Int(move.customer))
+    }
+
+    :move_started(move, from, _) = entry.event else continue
+    if is_upgrade(world, Int(from), Int(move.version)) { continue }
+    for neighbor, home in homes {
+      if home == Int(move.from) and world.is_one_move(neighbor) { passed_over.add(neighbor) }
+    }
+  }
+
+  expect passed_over.is_empty()
+}
+
 test "a customer's calendar permits just the minutes that its file does" (
   world: World,
   tenant: Tenant,

@@ -73,6 +73,12 @@ pub fn Campaign.allows_move(self, customer: Customer, from: VersionId, to: Versi
   @allows_step(from, to) and (not customer.is_one_move or (from != to and to == @target()))
 }
 
+// The move reaches a version that the customer has to have. Any other only serves to empty a
+// server.
+pub spec fn Campaign.is_upgrade(self, from: VersionId, to: VersionId) -> Bool {
+  from < to and (Int(to) == @versions.size - 1 or @versions.get(Int(to))?.is_required == true)
+}
+
 // Returns the furthest version that a customer can reach in one move.
 pub fn Campaign.next_stop(self, from: VersionId) -> VersionId {
   claim if from <= @target() { @skips_nothing(from, result) }

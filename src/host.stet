@@ -3,8 +3,8 @@
 import ./calendar { Minute }
 import ./campaign { Amount, Campaign, Customer, CustomerId, ServerId, VersionId }
 import ./host_spec {
-  changes_no_move, changes_only, does_its_part, is_honest, is_legal_change, is_on_course,
-  leaves_time_to_retreat, tracks_departures, tracks_reinstall,
+  changes_no_move, changes_only, does_its_part, holds_one_move, is_honest, is_legal_change,
+  is_on_course, leaves_time_to_retreat, tracks_departures, tracks_reinstall,
 }
 import ./protocol { Failure, Message, Move, Reinstall, Verdict, retry_minutes }
 import ./timeline { Event }
@@ -149,6 +149,14 @@ pub fn Host.handle(edit self, campaign: Campaign, now: Minute, input: Input) -> 
         and leaves_time_to_retreat(campaign.customer(id), now, deadline)
         and @system is :running(version)
         and campaign.may_move(campaign.customer(id), version, move.version)
+    }
+  }
+
+  // Nobody goes offline just to empty a server that a one_move customer may yet be left on.
+  claim every id: CustomerId {
+    if (old self).stay(id) == :living and @stay(id) is some(:away(move, _)) {
+      not holds_one_move(campaign, old self)
+        or (@system is :running(version) and campaign.is_upgrade(version, move.version))
     }
   }
 

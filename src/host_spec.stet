@@ -9,6 +9,12 @@ pub spec fn leaves_time_to_retreat(customer: Customer, now: Minute, deadline: Mi
     and customer.calendar.permits_all(now, deadline + customer.retreat_minutes)
 }
 
+pub spec fn holds_one_move(campaign: Campaign, host: Host) -> Bool {
+  any id: CustomerId {
+    host.rooms.has(id) and campaign.customers.get(Int(id))?.is_one_move == true
+  }
+}
+
 // A customer's move takes it to the version that it names, which is one that it may move to.
 pub spec fn is_on_course(campaign: Campaign, host: Host, customer: CustomerId) -> Bool {
   match host.stay(customer) {
