@@ -20,6 +20,7 @@ None.
    an older version for the last one, so at most one of its moves arrives.
 10. No customer is moved back to a server that it has left, unless that server has been reinstalled
     since. A customer has left once it's online elsewhere, so a retreat isn't affected.
+11. Nobody is moved just to empty a server on which a `one_move` customer has to stay.
 
 ## Other rules
 - Both a reinstall and the transfer of a customer's data are conversions that can fail.
@@ -35,8 +36,8 @@ None.
   due to get. A server that's being emptied for a customer that's waiting has no such room.
 - While someone is waiting for room, a customer may be moved to its own version or an optional
   newer one, to empty its server. That move needs a window like any other.
-- A server isn't emptied that way if a `one_move` customer would be left on it: one that has the
-  last version, can't reach it in one move, or has no room or no window in the coming week.
+- If a `one_move` customer has room and a window in the coming week, room is kept for such moves by
+  its neighbors. They still wait until it has gone, even if they lose a window by that.
 - A `one_move` customer gets no priority for room, and may be put on a server that another customer
   later needs emptied.
 - A server isn't reinstalled on the version that it has, just so that a customer could go back.

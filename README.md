@@ -86,8 +86,8 @@ A customer with `"one_move": true` goes straight to the last version, in one mov
 taken offline just to make room for others. If it starts on the last version, it stays where it is.
 - It waits until there's room, even if the campaign then ends later, or unfinished.
 - A move that's canceled, or ends in a retreat, doesn't count, and it tries again.
-- Others may be moved to make room for it, or onto its server, but not just to empty a server on
-  which it has to stay.
+- Others may be moved to make room for it, or onto its server. Until it has gone, they only leave
+  that server for a required version or the last, and never just to empty it.
 - `--waive` doesn't lift `one_move`, and `advise` plans with it.
 
 **It can't skip a required version.** If one lies between its own and the last, it isn't moved at
@@ -120,6 +120,8 @@ repeated or reordered, and whenever work fails or is cut short by a crash:
 - No customer skips a required version, or goes back to an older one.
 - A customer with `one_move` is only taken offline for a move from an older version to the last, and
   at most one of its moves arrives.
+- While a server holds room for a `one_move` customer, nobody is taken offline there except for a
+  newer version that's required or the last.
 - No customer comes online on a server that it has left, unless that has been reinstalled since.
 - No server holds more than its capacity, counting arrivals and customers that might return.
 - A server keeps a customer's room until that customer has come online elsewhere.
@@ -204,8 +206,8 @@ and times to the minute, and both windows and freezes may touch or overlap.
   exceptions, the counts with faults, and what's printed. For drawn campaigns, the printed advice is
   tried on files that are edited by hand ([rehearsal.tests](src/rehearsal.tests)), and `run` with
   the options has to print just what it does for such a file.
-- That the planner books a `one_move` customer only for the last version, and moves nobody just to
-  empty a server on which it stays. Each plan of a drawn campaign is checked for that (audit.tests).
+- That the planner books a `one_move` customer only for the last version, and books nobody just to
+  empty a server that it's on. Each plan of a drawn campaign is checked for that (audit.tests).
 - That no window is lost to a reinstall, while a ready server has room that nobody else is due to
   get. Drawn plans in which everybody has an upgrade are checked for that (audit.tests).
 - That the controller orders moves, and that a campaign finishes. It's tested that without faults a

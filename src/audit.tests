@@ -63,7 +63,7 @@ fn is_upgrade(world: World, from: Int, to: Int) -> Bool {
 }
 
 // Every move of a one_move customer that's ordered is to the last version, from an older one.
-// Nobody is sent short of its next stop unless each one_move customer on its server is leaving too.
+// Nobody is sent short of its next stop until each one_move customer has left its server.
 fn audit_plan(world: World, simulation: Simulation) {
   fleet = simulation.controller.fleet
   plan = planner.plan(simulation.campaign, fleet, simulation.now)
@@ -74,9 +74,7 @@ fn audit_plan(world: World, simulation: Simulation) {
     if is_upgrade(world, from, Int(to)) { continue }
 
     for neighbor, view in fleet.customers.items {
-      if view.home == fleet.customers[trip.customer].home and world.is_one_move(neighbor) {
-        expect view.move is not none or plan.trips.any(each => Int(each.customer) == neighbor)
-      }
+      if view.home == fleet.customers[trip.customer].home { expect not world.is_one_move(neighbor) }
     }
   }
 }

@@ -91,6 +91,12 @@ pub fn Campaign.next_stop(self, from: VersionId) -> VersionId {
   @target()
 }
 
+pub fn Campaign.reaches_next_stop(self, from: VersionId, to: VersionId) -> Bool {
+  claim result == (@skips_nothing(from, to) and @is_upgrade(from, to))
+
+  from < to and to == @next_stop(from)
+}
+
 // Returns the oldest version that the customer may move to, or none if it has to stay where it is.
 // The newest is the next stop.
 pub fn Campaign.nearest_stop(self, customer: Customer, from: VersionId) -> VersionId? {

@@ -319,6 +319,8 @@ fn Host.may_start(self, campaign: Campaign, now: Minute, move: Move) -> Bool {
   @stay(move.customer) == :living
     and @system is :running(version)
     and campaign.allows_move(customer, version, move.version)
+    and (campaign.reaches_next_stop(version, move.version)
+      or not @rooms.any((id, _) => campaign.customers[id].is_one_move))
     and now + customer.minutes_needed() <= campaign.end
     and customer.calendar.fits(now, customer.minutes_needed())
 }

@@ -129,6 +129,23 @@ test "a one_move customer only leaves an older version for the last, and skips n
   }
 }
 
+test "while a one_move customer is on the source, its neighbor only leaves for an upgrade" {
+  to = each("7.0", "7.1", "8.0")
+  changes: List<(Str, Str)> = [
+    (`"server": "birch"`, `"server": "ash"`),
+    (`"Bakery",`, `"Bakery", "one_move": true,`),
+  ]
+
+  var scene = Scene(changes, cedar_version: to)
+  move = scene.move
+  reaction = scene.relay(:reserve(move))
+  if to == "8.0" {
+    expect reaction.job == :transfer(move)
+  } else {
+    expect reaction.send == :settled(move, :failed(:canceled)) and scene.stays() == (:living, none)
+  }
+}
+
 test "the destination refuses the wrong version, and a customer that doesn't fit" {
   var scene = Scene()
   wrong = Move { ..scene.move, version: version_id(scene.campaign, "7.1") }

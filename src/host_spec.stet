@@ -162,6 +162,7 @@ spec fn can_send(
   not host.answered.has(move)
     and host.system is :running(version)
     and campaign.may_move(customer, version, move.version)
+    and (campaign.is_upgrade(version, move.version) or not holds_one_move(campaign, host))
     and end <= campaign.end
     and customer.calendar.permits_all(now, end)
 }

@@ -26,12 +26,13 @@ data Traveler {
 // of them can't move before the campaign ends, or may not move at all.
 type Outlook = this_week | later | not_in_time
 
-// The customers of one server that aren't already moving.
+// The customers of one server that aren't already moving. `hosts_one_move` counts those that are.
 data Group {
   server: ServerId,
   travelers: List<Traveler> = [],
   load: Int = 0,
   outlook: Outlook = :this_week,
+  hosts_one_move: Bool = false,
 }
 
 // A spare is empty, and may be given any version. The next spare has room set aside elsewhere for
@@ -111,9 +112,10 @@ fn find_groups(campaign: Campaign, fleet: Fleet, now: Minute) -> List<Group> {
 
   for id: CustomerId, customer in campaign.customers {
     view = fleet.customers[id]
+    edit group = groups[view.home]
+    if customer.is_one_move { group.hosts_one_move = true }
     if view.move is not none { continue }
 
-    edit group = groups[view.home]
     group.load += customer.size
     version = fleet.version_of(id)
     nearest_stop = campaign.nearest_stop(customer, version) else {
@@ -215,8 +217,12 @@ fn book_drains(campaign: Campaign, edit slots: Slots, groups: [Group]) -> List<T
       continue
     }
 
-    trips.append(drain(campaign, edit slots, group) else continue)
+    booked = drain(campaign, edit slots, group) else continue
     shortfall -= capacity
+
+    // A later plan may give a one_move customer's room away, or its move may fail. So its neighbors
+    // have their room set aside, but stay until it has gone.
+    if not group.hosts_one_move { trips.append(booked) }
   }
 
   trips

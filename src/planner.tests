@@ -2,7 +2,7 @@ import ./calendar { day, hour }
 import ./campaign { Amount }
 import ./fixtures { bank, client, customer_id, fortnight, school, server_id, small }
 import ./fleet { ServerView }
-import ./protocol { Reinstall }
+import ./protocol { Move, Reinstall }
 
 // Describes the plan on the given day of the campaign, with times in hours since its start.
 fn describe(campaign: Campaign, days: Int = 0, fleet: Fleet? = none) -> List<Text> {
@@ -63,6 +63,30 @@ test "a server isn't drained while a one_move customer on it has no room on the 
 
   file.customers[0].one_move = false
   expect describe(file.to_campaign()) == ["Bank to b at 1", "School to b at 14"]
+}
+
+test "if it has room, its neighbor is moved to empty the server only once it has gone" {
+  customers = [bank(10, "a"), school(20, "a"), client("Mill", 70, "b", "Sat 08:00-16:00")]
+  campaign = fortnight(["1", "2"], [(80, "1"), (100, "1"), (10, "2")], customers).to_campaign()
+  expect describe(campaign) == ["Bank to c at 1"]
+
+  var fleet = Fleet(campaign)
+  customer = customer_id(campaign, "Bank")
+  from = server_id(campaign, "a")
+  to = server_id(campaign, "c")
+  fleet.customers[customer].move = Move {
+    number: 1,
+    customer,
+    from,
+    to,
+    version: campaign.target(),
+  }
+
+  expect describe(campaign, fleet: fleet).is_empty()
+
+  fleet.customers[customer].move = none
+  fleet.customers[customer].home = to
+  expect describe(campaign, fleet: fleet) == ["School to b at 14"]
 }
 
 test "a one_move customer isn't booked past a required version, or for a stop on it" {

@@ -168,9 +168,20 @@ fn Story.leave(edit self, customer: Int, to: Int) -> Text {
   "c{customer} leaves s{from} (v{@version(from)}) for s{to} (v{@version(to)}), with {span(left)} of its window left"
 }
 
+// A one_move customer may have been given room on the server while an order was on its way.
+fn Story.may_have_taken_one_move(self, server: Int) -> Bool {
+  @version(server) == 3 and any customer in 0..@homes.size {
+    home = @homes[customer]
+    @world.is_one_move(customer)
+      and @world.tenants[customer].server != server
+      and (home == server or @version(home) < 3)
+  }
+}
+
 fn Story.stay(edit self, customer: Int, to: Int) -> Text {
   expect @is_online(customer)
-  expect @diaries[customer].time_left(@now) < @world.tenants[customer].needs()
+  is_too_late = @diaries[customer].time_left(@now) < @world.tenants[customer].needs()
+  expect is_too_late or @may_have_taken_one_move(@homes[customer])
   @counts.canceled += 1
   "c{customer} stays on s{@homes[customer]}, which cancels the move to s{to}"
 }
