@@ -1,7 +1,7 @@
 import ./calendar { day, hour }
 import ./campaign { Campaign }
 import ./faults { Faults }
-import ./fixtures { lone, small }
+import ./fixtures { client, customer_id, fortnight, frozen, lone, server_id, small }
 import ./narration { duration, freeze_dates }
 import ./simulation { run }
 
@@ -223,4 +223,17 @@ test "nor is its neighbor, for a machine on the last version that wouldn't be em
   ]
 
   expect blamed(in_the_way([(1, 20)], changes)).is_empty() == is_one_move
+}
+
+test "room on a server that the customer has left doesn't count" {
+  tax = frozen(client("Tax", 10, "a", "daily 01:00-03:00"), 0, 9)
+  mill = client("Mill", 85, "b", "daily 01:00-03:00")
+  campaign = fortnight(["1", "2"], [(100, "1"), (100, "1")], [tax, mill]).to_campaign()
+  has_left = each(false, true)
+  var fleet = Fleet(campaign), holdups = Holdups(campaign.start)
+  if has_left {
+    fleet.customers[customer_id(campaign, "Tax")].former_homes = [server_id(campaign, "b")]
+  }
+
+  expect holdups.update(campaign, fleet, campaign.start).is_empty() == has_left
 }
