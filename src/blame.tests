@@ -88,8 +88,40 @@ fn Model.load(self, simulation: Simulation, server: ServerId) -> Int {
   load
 }
 
-// Returns when each server that has room for the customer could take it.
-fn Model.offers(self, simulation: Simulation, id: CustomerId) -> List<Minute> {
+// Returns when the last of the server's one_move customers could be gone, or none if one has to
+// stay.
+fn Model.free_of_one_moves(self, simulation: Simulation, server: ServerId) -> Minute? {
+  var latest = simulation.now
+  for id: CustomerId, _ in simulation.campaign.customers {
+    view = simulation.controller.fleet.customers[id]
+    if view.home != server or not @world.is_one_move(Int(id)) { continue }
+    tenant = @world.tenants[Int(id)]
+    start = if view.move is not none {
+      simulation.now
+    } else {
+      ready = max(view.rests_until, try @offers(simulation, id, none).min())
+      try first_minute(ready, @world.end(), at => @diaries[Int(id)].time_left(at) >= tenant.needs())
+    }
+
+    latest = max(latest, start + tenant.move_minutes)
+  }
+
+  latest
+}
+
+// The customer has left the server, which hasn't been given a version since, and isn't getting one.
+fn has_left(simulation: Simulation, id: CustomerId, server: ServerId) -> Bool {
+  simulation.controller.fleet.servers[server].reinstall is none
+    and simulation.timeline.last_where(entry => match entry.event {
+      :arrived(move) => move.customer == id and move.from == server
+      :reinstalled(order) => order.server == server
+      else => false
+    })?.event is some(:arrived(_))
+}
+
+// Returns when each server that has room for the customer could take it. It may only make way, with
+// no upgrade, from the time that's given.
+fn Model.offers(self, simulation: Simulation, id: CustomerId, makes_way: Minute?) -> List<Minute> {
   home = simulation.controller.fleet.customers[id].home
   current = version_on(simulation, home) else panic("a home has a version")
   var stop = min(current + 1, 3)
@@ -106,15 +138,18 @@ fn Model.offers(self, simulation: Simulation, id: CustomerId) -> List<Minute> {
     }
 
     version = version_on(simulation, server)
+    if (load > 0 or version == stop) and has_left(simulation, id, server) { continue }
+    is_upgrade = current < 3 and (load == 0 or version == stop)
+    allowed = if is_upgrade { simulation.now } else { makes_way else continue }
     if load > 0 {
       if is_one_move and version != 3 { continue }
-      if version is some(running) and current <= running <= stop { offers.push(simulation.now) }
+      if version is some(running) and current <= running <= stop { offers.push(allowed) }
     } else if version != stop {
-      offers.push(simulation.now + @world.reinstall_time())
+      offers.push(max(allowed, simulation.now + @world.reinstall_time()))
     } else if simulation.controller.fleet.servers[server].reinstall is some(order) {
-      offers.push(@reinstalls_ordered[order.number] + @world.reinstall_time())
+      offers.push(max(allowed, @reinstalls_ordered[order.number] + @world.reinstall_time()))
     } else {
-      offers.push(simulation.now)
+      offers.push(allowed)
     }
   }
 
@@ -128,7 +163,8 @@ fn Model.costly_freeze(self, simulation: Simulation, id: CustomerId) -> Freeze? 
   if tenant.freezes.is_empty() { return none }
 
   rested = max(simulation.now, simulation.controller.fleet.customers[id].rests_until)
-  ready = max(rested, try @offers(simulation, id).min())
+  makes_way = @free_of_one_moves(simulation, simulation.controller.fleet.customers[id].home)
+  ready = max(rested, try @offers(simulation, id, makes_way).min())
   chance = try first_minute(ready, @world.end(), minute => diary.window_left(minute) >= needs)
   too_late = chance + min(diary.window_left(chance) - needs + 1, 1440)
   if first_minute(rested, too_late, minute => diary.time_left(minute) >= needs) is not none {
@@ -274,6 +310,47 @@ test "a lone customer is blamed just if it would have left in an earlier window"
   }
 
   expect is_anyone_blamed(world) == would_have_left_sooner(world)
+}
+
+type Anchor = behind_required_version | too_large | no_window
+
+// The first customer shares a server with a one_move customer that can't leave. Another server is
+// in use on the same version, by a customer that can't either.
+test "beside a one_move customer that stays, nobody is blamed who wouldn't have left anyway" (
+  surroundings: World,
+  tenant: Tenant,
+  anchor: Anchor,
+) {
+  set_time_limit(120s)
+  always = Tenant { ..tenant, server: 0, size: 1, periods: [:all_day(:daily)], freezes: [] }
+  never_free = Tenant {
+    ..always,
+    move_minutes: 60,
+    periods: [:timed(:daily, (0, 0), (1, 0), none)],
+  }
+
+  neighbor = match anchor {
+    :behind_required_version => always
+    :too_large => Tenant { ..always, size: 10 }
+    :no_window => never_free
+  }
+
+  var world = World {
+    ..surroundings,
+    nearly_empty_percent: 100,
+    tenants: [Tenant { ..tenant, server: 0 }, neighbor, Tenant { ..never_free, server: 1 }],
+    one_moves: [false, true, false, false],
+  }
+
+  world.is_required[2] = anchor is :behind_required_version
+  for server in [0, 1] { world.servers[server].version = 1 }
+  for server in [2, 3] {
+    world.servers[server].extra_room = min(world.servers[server].extra_room, 9)
+  }
+
+  is_blamed =
+    simulation.run(world.campaign()).tallies().any((holdup, _) => Int(holdup.customer) == 0)
+  if is_blamed { expect departure_without_freezes(world) is not none }
 }
 
 // The neighbor is too large for the spares, so its only way forward is the first customer's

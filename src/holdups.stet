@@ -3,7 +3,7 @@ import ./calendar { Freeze, Minute }
 import ./campaign { Campaign, CustomerId, ServerId }
 import ./fleet { Fleet, Loads }
 import ./holdups_spec {
-  costs_a_window, could_take, has_somewhere_to_go, is_fair, is_worth_emptying,
+  costs_a_window, could_take, has_somewhere_to_go, is_fair, is_worth_emptying, may_be_emptied,
 }
 import ./planner
 
@@ -127,7 +127,8 @@ fn costly_freeze(
   now: Minute,
 ) -> Freeze? {
   claim if result is some(freeze) {
-    has_somewhere_to_go(campaign, fleet, loads, id)
+    may_make_way = may_be_emptied(campaign, fleet, loads, fleet.customers[id].home, now)
+    has_somewhere_to_go(campaign, fleet, loads, id, may_make_way)
       and costs_a_window(campaign, fleet, id, freeze, now)
   }
 
@@ -147,7 +148,7 @@ fn room_ready_at(
   id: CustomerId,
   now: Minute,
 ) -> Minute? {
-  claim (result is not none) == has_somewhere_to_go(campaign, fleet, loads, id)
+  claim (result is not none) == has_somewhere_to_go(campaign, fleet, loads, id, true)
 
   customer = campaign.customers[id]
   version = fleet.version_of(id)

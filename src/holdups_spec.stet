@@ -5,27 +5,30 @@ import ./fleet { Fleet, Loads }
 import ./holdups { Holdup }
 
 // The server has room for the customer, and runs a version that it may move to, or is empty and
-// could be given one.
+// could be given one. The customer wouldn't be going back, and unless it may make way, it would be
+// getting an upgrade.
 pub spec fn could_take(
   campaign: Campaign,
   fleet: Fleet,
   loads: Loads,
   server: ServerId,
   id: CustomerId,
+  may_make_way: Bool,
 ) -> Bool {
   customer = campaign.customers.get(Int(id)) else return false
   machine = campaign.servers.get(Int(server)) else return false
   load = loads.get(server) else return false
-  home = fleet.customers.get(id)?.home else return false
-  if server == home or load + customer.size > machine.capacity { return false }
+  view = fleet.customers.get(id) else return false
+  if server == view.home or load + customer.size > machine.capacity { return false }
 
-  from = fleet.servers.get(home)?.version else return false
-  if load <= 0 {
-    return not customer.is_one_move or campaign.may_move(customer, from, campaign.target())
-  }
-
-  to = fleet.servers.get(server)?.version else return false
-  Int(to) < campaign.versions.size and campaign.may_move(customer, from, to)
+  from = fleet.servers.get(view.home)?.version else return false
+  there = fleet.servers.get(server) else return false
+  to = (if load <= 0 { some(campaign.next_stop(from)) } else { there.version }) else return false
+  is_going_back = view.former_homes.has(server) and there.reinstall is none and there.version == to
+  Int(to) < campaign.versions.size
+    and campaign.may_move(customer, from, to)
+    and not is_going_back
+    and (may_make_way or campaign.is_upgrade(from, to))
 }
 
 pub spec fn has_somewhere_to_go(
@@ -33,8 +36,41 @@ pub spec fn has_somewhere_to_go(
   fleet: Fleet,
   loads: Loads,
   id: CustomerId,
+  may_make_way: Bool,
 ) -> Bool {
-  any server: ServerId { could_take(campaign, fleet, loads, server, id) }
+  any server: ServerId { could_take(campaign, fleet, loads, server, id, may_make_way) }
+}
+
+// The customer is on its way, or has room for an upgrade and a window before the campaign ends.
+pub spec fn could_leave(
+  campaign: Campaign,
+  fleet: Fleet,
+  loads: Loads,
+  id: CustomerId,
+  now: Int,
+) -> Bool {
+  customer = campaign.customers.get(Int(id)) else return false
+  view = fleet.customers.get(id) else return false
+  length = customer.move_minutes + customer.retreat_minutes
+  view.move is not none
+    or (has_somewhere_to_go(campaign, fleet, loads, id, false)
+      and not customer.calendar.has_no_start(now, campaign.end - length + 1, length))
+}
+
+// No one_move customer has to stay on the server.
+pub spec fn may_be_emptied(
+  campaign: Campaign,
+  fleet: Fleet,
+  loads: Loads,
+  server: ServerId,
+  now: Int,
+) -> Bool {
+  every id: CustomerId {
+    if campaign.customers.get(Int(id))?.is_one_move == true
+        and fleet.customers.get(id)?.home == server {
+      could_leave(campaign, fleet, loads, id, now)
+    }
+  }
 }
 
 // The freeze is the customer's own, and takes away a window that comes after any rest and within
@@ -84,10 +120,11 @@ pub spec fn is_fair(
   view = fleet.customers.get(holdup.customer) else return false
   machine = campaign.servers.get(Int(holdup.server)) else return false
   load = loads.get(holdup.server) else return false
+  may_make_way = may_be_emptied(campaign, fleet, loads, holdup.server, now)
   view.home == holdup.server
     and view.move is none
     and is_worth_emptying(campaign, fleet, holdup.server)
     and load * 100 <= machine.capacity * campaign.nearly_empty_percent
-    and has_somewhere_to_go(campaign, fleet, loads, holdup.customer)
+    and has_somewhere_to_go(campaign, fleet, loads, holdup.customer, may_make_way)
     and costs_a_window(campaign, fleet, holdup.customer, holdup.freeze, now)
 }
