@@ -11,7 +11,8 @@ None.
    that might return.
 4. A server is reinstalled only when no customer lives there or might return there.
 5. No customer is lost, or online on two servers at once.
-6. A customer is blamed for tying up a machine only if its freeze cost it a chance to move.
+6. A customer is blamed for tying up a machine only if its freeze cost it a move that the rules
+   allow.
 7. Advice is true: `run --no-faults` with the advised waivers, or spares, finishes just when
    promised, by the deadline, and misses it if any one of them is dropped.
 8. A waiver lifts only that customer's freezes. Its windows, everyone else's freezes and every other
@@ -63,11 +64,14 @@ None.
   customer has rested and has somewhere to go.
 - A customer has somewhere to go if another server has room for it, and either is in use on a
   version that it may move to, or is empty. An empty one may have to be reinstalled first.
+- Room on a server that it has left only counts once that's reinstalled.
+- Room for a move that only serves to empty its server counts from when each `one_move` customer
+  there could have gone. It doesn't count while one has nowhere to go, or no window left.
 - A `one_move` customer may only move to the last version. If it's there already, or a required
   version is in the way, it has nowhere to go, so its freezes are never blamed.
 - That room is judged while the customer waits for the window, whoever gets it in the end. So a
   freeze can be named though the room would have gone anyway, and isn't named if the room went
-  before its machine was nearly empty.
+  before its machine was nearly empty. The same goes for a `one_move` neighbor's room.
 - If several freezes cover the first time at which the move would fit, the one that ends last is
   blamed.
 - The controller looks for such freezes whenever it plans: when news comes, when a move is due, and

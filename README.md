@@ -151,16 +151,21 @@ picture of the servers, which can lag behind:
   large enough for some customer that doesn't.
 - Another server has room for the customer, and is empty or runs a version that it may move to. With
   `one_move`, the customer also has to be just one move from the last version.
+- That isn't a server that the customer has left, unless it would be reinstalled first.
+- If the move would only serve to empty the machine, each `one_move` customer there is on its way,
+  or has room for its own move and a window before the campaign ends.
 - The freeze is the customer's own, and takes away a time at which its move and retreat would have
   fit, after any rest and before the campaign ends.
 - The customer has no other chance to move until the freeze ends. If the same window is still open
   then, the move is at least a day late.
 
 **A freeze that's blamed may have delayed nothing.** The customer might not have been moved without
-it, as when a `one_move` neighbor has to stay on the machine. Use `--waive` to see what it cost.
+it, as when its room, or a `one_move` neighbor's, goes to another customer later. Use `--waive` to
+see what it cost.
 
-It's only tested that a spare could have been reinstalled in time for the window, that a machine on
-the last version would really have been emptied, and that no freeze is missed.
+It's only tested that a spare could have been reinstalled, and a `one_move` neighbor have gone, in
+time for the window. So is that a machine on the last version would really have been emptied, that
+the controller knows which servers a customer has left, and that no freeze is missed.
 
 ### Planning
 The calendar finds the first time at which a move fits, whenever there is one, and the version that

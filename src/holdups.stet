@@ -1,9 +1,10 @@
 // Finds the customers whose freezes are tying up nearly empty machines, and counts for how long.
 import ./calendar { Freeze, Minute }
-import ./campaign { Campaign, CustomerId, ServerId }
+import ./campaign { Campaign, CustomerId, ServerId, VersionId }
 import ./fleet { Fleet, Loads }
 import ./holdups_spec {
-  costs_a_window, could_take, has_somewhere_to_go, is_fair, is_worth_emptying, may_be_emptied,
+  costs_a_window, could_leave, could_take, has_somewhere_to_go, is_fair, is_next_stop,
+  is_worth_emptying, may_be_emptied,
 }
 import ./planner
 
@@ -60,6 +61,7 @@ pub fn Holdups.update(edit self, campaign: Campaign, fleet: Fleet, now: Minute) 
   @checked_at = now
 
   loads = fleet.loads(campaign)
+  drain_times = find_drain_times(campaign, fleet, loads, now)
   var found = List<Holdup>()
   for id: CustomerId, _ in campaign.customers {
     invariant every holdup in found {
@@ -68,7 +70,7 @@ pub fn Holdups.update(edit self, campaign: Campaign, fleet: Fleet, now: Minute) 
 
     view = fleet.customers[id]
     if view.move is not none { continue }
-    costly = costly_freeze(campaign, fleet, loads, id, now)
+    costly = costly_freeze(campaign, fleet, loads, id, drain_times[view.home], now)
     if costly is some(freeze) { @last_losses[id] = freeze }
 
     if not is_nearly_empty(campaign, view.home, loads[view.home]) { continue }
@@ -118,17 +120,61 @@ fn Holdups.ongoing_freeze(self, id: CustomerId, home: ServerId, now: Minute) -> 
   )?.freeze
 }
 
+// Returns how soon customers could be moved off each server just to empty it. That's once its
+// one_move customers have gone, so it's none if one of them has to stay.
+fn find_drain_times(
+  campaign: Campaign,
+  fleet: Fleet,
+  loads: Loads,
+  now: Minute,
+) -> SideTable<ServerId, Minute?> {
+  claim every server: ServerId {
+    if result.get(server) is some(some(_)) { may_be_emptied(campaign, fleet, loads, server, now) }
+  }
+
+  var times = SideTable<ServerId, Minute?>.filled(campaign.servers, now)
+  for id: CustomerId, customer in campaign.customers {
+    if not customer.is_one_move { continue }
+    home = fleet.customers[id].home
+    others_gone = times[home] else continue
+    start = departure(campaign, fleet, loads, id, now)
+    times[home] = start.map(at => max(others_gone, at + customer.move_minutes))
+  }
+
+  times
+}
+
+// Returns how soon the customer could leave for an upgrade.
+fn departure(
+  campaign: Campaign,
+  fleet: Fleet,
+  loads: Loads,
+  id: CustomerId,
+  now: Minute,
+) -> Minute? {
+  claim if result is not none { could_leave(campaign, fleet, loads, id, now) }
+
+  customer = campaign.customers[id]
+  length = customer.minutes_needed()
+  view = fleet.customers[id]
+  if view.move is not none { return now }
+
+  ready = try room_ready_at(campaign, fleet, loads, id, none, now)
+  rested = max(now, view.rests_until)
+  customer.calendar.next_start(max(rested, ready), campaign.end - length, length)
+}
+
 // Returns the freeze that takes away the customer's next chance to move.
 fn costly_freeze(
   campaign: Campaign,
   fleet: Fleet,
   loads: Loads,
   id: CustomerId,
+  drain_time: Minute?,
   now: Minute,
 ) -> Freeze? {
   claim if result is some(freeze) {
-    may_make_way = may_be_emptied(campaign, fleet, loads, fleet.customers[id].home, now)
-    has_somewhere_to_go(campaign, fleet, loads, id, may_make_way)
+    has_somewhere_to_go(campaign, fleet, loads, id, drain_time is not none)
       and costs_a_window(campaign, fleet, id, freeze, now)
   }
 
@@ -136,45 +182,64 @@ fn costly_freeze(
   if customer.calendar.freezes.all(freeze => freeze.end <= now) { return none }
 
   rested = max(now, fleet.customers[id].rests_until)
-  ready = try room_ready_at(campaign, fleet, loads, id, now)
+  ready = try room_ready_at(campaign, fleet, loads, id, drain_time, now)
   customer.calendar.blocking_freeze(rested, ready, campaign.end, customer.minutes_needed())
 }
 
-// Returns how soon another server could take the customer, or none if it has nowhere to go.
+// Returns how soon another server could take the customer, or none if it has nowhere to go. A move
+// that only serves to empty its server has to wait for `drain_time`.
 fn room_ready_at(
   campaign: Campaign,
   fleet: Fleet,
   loads: Loads,
   id: CustomerId,
+  drain_time: Minute?,
   now: Minute,
 ) -> Minute? {
-  claim (result is not none) == has_somewhere_to_go(campaign, fleet, loads, id, true)
+  claim (result is not none)
+    == has_somewhere_to_go(campaign, fleet, loads, id, drain_time is not none)
 
   customer = campaign.customers[id]
   version = fleet.version_of(id)
   nearest = try campaign.nearest_stop(customer, version)
   stop = campaign.next_stop(version)
+  prove every to: VersionId {
+    if version <= campaign.target() { is_next_stop(campaign, version, to) == (to == stop) }
+  }
+
+  prove every to: VersionId {
+    (Int(to) < campaign.versions.size and campaign.may_move(customer, version, to))
+      == (nearest <= to <= stop)
+  }
+
   var soonest: Minute? = none
   for server: ServerId, machine in campaign.servers {
+    invariant (soonest is not none) == any other: ServerId {
+      Int(other) < server and could_take(campaign, fleet, loads, other, id, drain_time is not none)
+    }
+
     if server == fleet.customers[id].home or loads[server] + customer.size > machine.capacity {
       continue
     }
 
+    // Taking up an empty server frees nothing, so that's only done on the next stop.
     view = fleet.servers[server]
-    if loads[server] > 0 {
-      if view.version is some(running) and nearest <= running <= stop { return now }
-      continue
-    }
+    to = if loads[server] > 0 { view.version else continue } else { stop }
+    if not nearest <= to <= stop { continue }
 
-    // Taking up an empty server frees nothing, so that's only done for a full upgrade.
-    installed = if view.version == stop {
+    is_ready = view.version == to and view.reinstall is none
+    if is_ready and fleet.customers[id].former_homes.has(server) { continue }
+
+    installed = if view.version == to {
       view.due else now
     } else {
       now + campaign.reinstall_minutes
     }
 
-    if installed <= now { return now }
-    soonest = min(installed, soonest else installed)
+    allowed = if version < to and to == stop { now } else { drain_time else continue }
+    ready = max(installed, allowed)
+    if ready <= now { return now }
+    soonest = min(ready, soonest else ready)
   }
 
   soonest

@@ -1,7 +1,8 @@
 import ./calendar { day, hour }
-import ./campaign { Campaign }
+import ./campaign { Amount, Campaign }
+import ./campaign_file { CustomerEntry }
 import ./faults { Faults }
-import ./fixtures { client, customer_id, fortnight, frozen, lone, server_id, small }
+import ./fixtures { bank, client, customer_id, fortnight, frozen, lone, server_id, small }
 import ./narration { duration, freeze_dates }
 import ./simulation { run }
 
@@ -236,4 +237,23 @@ test "room on a server that the customer has left doesn't count" {
   }
 
   expect holdups.update(campaign, fleet, campaign.start).is_empty() == has_left
+}
+
+// Bank can leave on Sunday the 7th, if it fits on c. Tax could only make way, by moving to b.
+fn beside_one_move(bank_size: Amount, last_frozen_day: Int) -> Campaign {
+  fortnight(
+    ["1", "2"],
+    [(100, "1"), (100, "1"), (9, "2")],
+    [
+      CustomerEntry { ..bank(bank_size, "a"), windows: ["Sun 10:00-12:00"] },
+      frozen(client("Tax", 10, "a", "daily 01:00-03:00"), 0, last_frozen_day),
+      client("Mill", 90, "b", "daily 01:00-03:00"),
+    ],
+  ).to_campaign()
+}
+
+test "beside a one_move customer, making way counts from when that one could have gone" {
+  expect blamed(beside_one_move(9, 7)) == ["2027-03-01 to 2027-03-08: 8d"]
+  expect blamed(beside_one_move(9, 6)).is_empty()
+  expect blamed(beside_one_move(10, 7)).is_empty()
 }

@@ -1,6 +1,6 @@
 // The terms in which the claims about blame are written. They're about the controller's picture.
 import ./calendar { Freeze }
-import ./campaign { Campaign, CustomerId, ServerId }
+import ./campaign { Campaign, CustomerId, ServerId, VersionId }
 import ./fleet { Fleet, Loads }
 import ./holdups { Holdup }
 
@@ -23,12 +23,26 @@ pub spec fn could_take(
 
   from = fleet.servers.get(view.home)?.version else return false
   there = fleet.servers.get(server) else return false
-  to = (if load <= 0 { some(campaign.next_stop(from)) } else { there.version }) else return false
-  is_going_back = view.former_homes.has(server) and there.reinstall is none and there.version == to
+  has_left = view.former_homes.has(server) and there.reinstall is none
+  if load <= 0 {
+    last = campaign.versions.size - 1
+    return Int(from) <= last
+      and (not customer.is_one_move or campaign.may_move(customer, from, campaign.target()))
+      and not (has_left and there.version is some(kept) and is_next_stop(campaign, from, kept))
+      and (may_make_way or Int(from) < last)
+  }
+
+  to = there.version else return false
   Int(to) < campaign.versions.size
     and campaign.may_move(customer, from, to)
-    and not is_going_back
+    and not has_left
     and (may_make_way or campaign.is_upgrade(from, to))
+}
+
+// An empty server is given this version for the customer, unless it has it already.
+pub spec fn is_next_stop(campaign: Campaign, from: VersionId, to: VersionId) -> Bool {
+  campaign.skips_nothing(from, to)
+    and (Int(to) == campaign.versions.size - 1 or campaign.is_upgrade(from, to))
 }
 
 pub spec fn has_somewhere_to_go(
