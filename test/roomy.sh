@@ -1,21 +1,44 @@
 #!/bin/sh
-# Times the built program, $PROGRAM, on a fleet whose machines on the last version are nearly empty.
+# Checks that looking for freezes to blame doesn't hold up the built program, $PROGRAM, on fleets
+# with many nearly empty machines on the last version.
 set -eu
 
-# Every server holds 600, every second one is on 9.0, and every third customer is frozen.
-"$PROGRAM" sample --customers 500 | awk '
-  /"capacity"/ { sub(/150/, 600) }
-  /"version":/ && ++servers % 2 == 0 { sub(/"[0-9.]+"/, "\"9.0\"") }
-  /"freezes"/ && customers++ % 3 == 0 {
-    while ($0 !~ /\]/) getline
-    sub(/^[^]]*/, "\"freezes\": [{\"from\": \"2027-03-01\", \"to\": \"2027-04-15\"}")
-  }
-  { print }' > roomy.json
-sed 's/"nearly_empty_percent": 25/"nearly_empty_percent": 0/' roomy.json > unblamed.json
+# Prints a sample of $1 customers, on servers that hold $2 and are nearly empty at $3 percent. Every
+# second server is on 9.0, and every third customer is frozen.
+fleet() {
+  "$PROGRAM" sample --customers "$1" | awk -v capacity="$2" -v percent="$3" '
+    /"capacity"/ { sub(/150/, capacity) }
+    /"nearly_empty_percent"/ { sub(/25/, percent) }
+    /"version":/ && ++servers % 2 == 0 { sub(/"[0-9.]+"/, "\"9.0\"") }
+    /"freezes"/ && customers++ % 3 == 0 {
+      while ($0 !~ /\]/) getline
+      sub(/^[^]]*/, "\"freezes\": [{\"from\": \"2027-03-01\", \"to\": \"2027-04-15\"}")
+    }
+    { print }'
+}
 
-started=$(date +%s)
-"$PROGRAM" advise unblamed.json --by 2027-04-01 > expected
-limit=$((($(date +%s) - started + 1) * 3))
-timeout "$limit" "$PROGRAM" advise roomy.json --by 2027-04-01 > advice ||
-  { echo "there was no advice in $limit seconds"; exit 1; }
-cmp expected advice
+milliseconds() { echo $(($(date +%s%N) / 1000000)); }
+
+# Runs a command on fleet.json. It may take $1 times as long as it does when no machine is nearly
+# empty, and up to 3 seconds more, since other scripts are running too.
+expect_quick() {
+  factor=$1
+  shift
+  sed 's/"nearly_empty_percent": [0-9]*/"nearly_empty_percent": 0/' fleet.json > unblamed.json
+  started=$(milliseconds)
+  "$PROGRAM" "$@" unblamed.json > unblamed.out
+  limit=$((($(milliseconds) - started) * factor / 1000 + 3))
+  timeout "$limit" "$PROGRAM" "$@" fleet.json > fleet.out ||
+    { echo "$* failed, or took over $limit seconds"; exit 1; }
+}
+
+# With room for all, nobody is waiting for those machines. In a tight fleet, many are.
+for shape in "600 25" "150 100"; do
+  fleet 1000 $shape > fleet.json
+  expect_quick 6 run
+  grep -q 'Freezes that tied up' fleet.out
+done
+
+fleet 500 600 25 > fleet.json
+expect_quick 2 advise --by 2027-04-01
+cmp unblamed.out fleet.out
