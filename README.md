@@ -220,3 +220,4 @@ and times to the minute, and both windows and freezes may touch or overlap.
   enough when the servers are all of one size, unless a required version holds back a `one_move`
   customer. Samples 1 to 100 all finish, within a limit on their average time
   ([samples.sh](test/samples.sh)).
+- That nearly empty machines don't make a run or advice slow ([roomy.sh](test/roomy.sh)).

@@ -106,8 +106,9 @@ pub fn advise(
   advice
 }
 
+// Blame changes no plan, and advice names no freezes, so no machine has to count as nearly empty.
 fn finish_time(campaign: Campaign, faults: Faults = Faults {}, seed: Int = 1) -> Minute? {
-  ended = simulation.run(campaign, faults, seed)
+  ended = simulation.run(Campaign { ..campaign, nearly_empty_percent: 0 }, faults, seed)
   if ended.is_finished() { ended.now } else { none }
 }
 

@@ -62,10 +62,12 @@ pub fn Holdups.update(edit self, campaign: Campaign, fleet: Fleet, now: Minute) 
 
   loads = fleet.loads(campaign)
   drain_times = find_drain_times(campaign, fleet, loads, now)
-  var found = List<Holdup>()
+  var suspects = List<Holdup>()
   for id: CustomerId, _ in campaign.customers {
-    invariant every holdup in found {
-      @tallies.has(holdup) or is_fair(campaign, fleet, loads, holdup, now)
+    invariant every holdup in suspects {
+      if is_worth_emptying(campaign, fleet, holdup.server) {
+        @tallies.has(holdup) or is_fair(campaign, fleet, loads, holdup, now)
+      }
     }
 
     view = fleet.customers[id]
@@ -75,10 +77,10 @@ pub fn Holdups.update(edit self, campaign: Campaign, fleet: Fleet, now: Minute) 
 
     if not is_nearly_empty(campaign, view.home, loads[view.home]) { continue }
     freeze = @ongoing_freeze(id, view.home, now) else costly else continue
-    if not is_wanted_empty(campaign, fleet, view.home, now) { continue }
-    found.push(Holdup { customer: id, server: view.home, freeze })
+    suspects.push(Holdup { customer: id, server: view.home, freeze })
   }
 
+  found = keep_wanted(campaign, fleet, suspects, now)
   news = found.filter(holdup => not @tallies.has(holdup))
   for place, holdup in found {
     invariant every other: Holdup {
@@ -98,16 +100,29 @@ fn is_nearly_empty(campaign: Campaign, server: ServerId, load: Int) -> Bool {
   load * 100 <= campaign.servers[server].capacity * campaign.nearly_empty_percent
 }
 
-// A machine on the last version is only emptied to make room for a customer that's behind.
-fn is_wanted_empty(campaign: Campaign, fleet: Fleet, server: ServerId, now: Minute) -> Bool {
+// Returns the holdups whose machines are wanted empty. One on the last version is only emptied to
+// make room for a customer that's behind.
+fn keep_wanted(campaign: Campaign, fleet: Fleet, holdups: [Holdup], now: Minute) -> List<Holdup> {
+  claim every holdup in result {
+    holdups.has(holdup) and is_worth_emptying(campaign, fleet, holdup.server)
+  }
+
+  up_to_date = Set.of(holdups.map(holdup => holdup.server))
+    .keys()
+    .filter(server => fleet.servers[server].version == campaign.target())
+  drained = planner.drained_without_freezes(campaign, fleet, up_to_date, now)
+  holdups.filter(holdup => {
+    fleet.servers[holdup.server].version != campaign.target()
+      or (drained.has(holdup.server) and fits_somebody_behind(campaign, fleet, holdup.server))
+  })
+}
+
+fn fits_somebody_behind(campaign: Campaign, fleet: Fleet, server: ServerId) -> Bool {
   claim if result { is_worth_emptying(campaign, fleet, server) }
 
-  if fleet.servers[server].version != campaign.target() { return true }
   for id: CustomerId, customer in campaign.customers {
     is_behind = fleet.version_of(id) != campaign.target()
-    if is_behind and customer.size <= campaign.servers[server].capacity {
-      return planner.would_drain_without_freezes(campaign, fleet, server, now)
-    }
+    if is_behind and customer.size <= campaign.servers[server].capacity { return true }
   }
 
   false

@@ -45,14 +45,13 @@ data Slot { version: VersionId?, free: Int, role: Role, is_ready: Bool }
 
 type Slots = SideTable<ServerId, Slot>
 
-pub fn plan(campaign: Campaign, fleet: Fleet, now: Minute) -> Plan {
-  var slots = find_slots(campaign, fleet)
-  var groups = find_groups(campaign, fleet, now)
-  groups.sort_by(group => (Int(group.outlook), group.load))
+// A plan in which just the upgrades are booked. The groups hold the travelers that are left.
+data Draft { slots: Slots, groups: List<Group>, trips: List<Trip> }
 
-  var trips = book_whole_server(campaign, fleet, edit slots, edit groups)
-  trips.append(book_upgrades(campaign, edit slots, edit groups))
-  trips.append(book_drains(campaign, edit slots, groups))
+pub fn plan(campaign: Campaign, fleet: Fleet, now: Minute) -> Plan {
+  draft = Draft(campaign, fleet, now)
+  var slots = take draft.slots, trips = take draft.trips
+  trips.append(book_drains(campaign, edit slots, draft.groups))
   for edit trip in trips { save_window(campaign, fleet, edit slots, edit trip, now) }
   if fleet.has_everyone_arrived(campaign) {
     for edit slot in slots.items {
@@ -70,20 +69,44 @@ pub fn plan(campaign: Campaign, fleet: Fleet, now: Minute) -> Plan {
   Plan { trips, reinstalls }
 }
 
-// Returns whether the plan would move anyone off the server, if nobody there had a freeze.
-pub fn would_drain_without_freezes(
+// Returns each of the servers that the plan would move anyone off, if nobody there had a freeze.
+// Their customers take no part in the upgrades, so those are only booked once.
+pub fn drained_without_freezes(
   campaign: Campaign,
   fleet: Fleet,
-  server: ServerId,
+  servers: [ServerId],
   now: Minute,
-) -> Bool {
-  var thawed = copy campaign
-  for id: CustomerId, _ in campaign.customers {
-    if fleet.customers[id].home == server { thawed.customers[id].calendar.freezes = [] }
-  }
+) -> List<ServerId> {
+  require servers.all(server => fleet.servers[server].version == campaign.target())
 
-  plan(thawed, fleet, now).trips.any(trip => fleet.customers[trip.customer].home == server)
+  if servers.is_empty() { return [] }
+  draft = Draft(campaign, fleet, now)
+  if waiting_sizes(campaign, draft.groups).is_empty() { return [] }
+
+  var thawed = copy campaign
+  for edit customer in thawed.customers { customer.calendar.freezes = [] }
+  thawed_groups = find_groups(thawed, fleet, now)
+  servers.filter(server => {
+    var slots = copy draft.slots
+    groups = draft.groups
+      .map(group => if group.server == server { thawed_groups[Int(server)] } else { group })
+      .sorted_by(group => group.rank())
+    book_drains(campaign, edit slots, groups)
+      .any(trip => fleet.customers[trip.customer].home == server)
+  })
 }
+
+fn Draft.new(campaign: Campaign, fleet: Fleet, now: Minute) -> Draft {
+  var slots = find_slots(campaign, fleet)
+  var groups = find_groups(campaign, fleet, now)
+  groups.sort_by(group => group.rank())
+
+  var trips = book_whole_server(campaign, fleet, edit slots, edit groups)
+  trips.append(book_upgrades(campaign, edit slots, edit groups))
+  Draft { slots, groups, trips }
+}
+
+fn Group.rank(self) -> (Int, Int, Int) { (Int(@outlook), @load, Int(@server)) }
 
 fn find_slots(campaign: Campaign, fleet: Fleet) -> Slots {
   loads = fleet.loads(campaign)
@@ -202,9 +225,7 @@ fn book_upgrades(campaign: Campaign, edit slots: Slots, edit groups: List<Group>
 // Drains enough servers to make room for the travelers that are still waiting for an upgrade. A
 // move that gains no version costs its customer an outage, so none is booked for any other reason.
 fn book_drains(campaign: Campaign, edit slots: Slots, groups: [Group]) -> List<Trip> {
-  waiting = groups
-    .flat_map(group => group.travelers.filter(traveler => traveler.version != campaign.target()))
-    .map(traveler => traveler.size)
+  waiting = waiting_sizes(campaign, groups)
   smallest = waiting.min() else return []
 
   var trips = List<Trip>(), shortfall = waiting.sum()
@@ -226,6 +247,12 @@ fn book_drains(campaign: Campaign, edit slots: Slots, groups: [Group]) -> List<T
   }
 
   trips
+}
+
+fn waiting_sizes(campaign: Campaign, groups: [Group]) -> List<Int> {
+  groups
+    .flat_map(group => group.travelers.filter(traveler => traveler.version != campaign.target()))
+    .map(traveler => traveler.size)
 }
 
 // Books all of the group's travelers onto other servers, or none of them.
