@@ -3,8 +3,8 @@ import ./calendar { Freeze, Minute }
 import ./campaign { Campaign, CustomerId, ServerId, VersionId }
 import ./fleet { Fleet, Loads }
 import ./holdups_spec {
-  costs_a_window, could_leave, could_take, has_somewhere_to_go, is_fair, is_next_stop,
-  is_worth_emptying, may_be_emptied,
+  costs_a_window, could_leave, could_take, has_somewhere_to_go, is_fair, is_worth_emptying,
+  may_be_emptied,
 }
 import ./planner
 
@@ -218,10 +218,6 @@ fn room_ready_at(
   version = fleet.version_of(id)
   nearest = try campaign.nearest_stop(customer, version)
   stop = campaign.next_stop(version)
-  prove every to: VersionId {
-    if version <= campaign.target() { is_next_stop(campaign, version, to) == (to == stop) }
-  }
-
   prove every to: VersionId {
     (Int(to) < campaign.versions.size and campaign.may_move(customer, version, to))
       == (nearest <= to <= stop)

@@ -40,7 +40,7 @@ pub spec fn could_take(
 }
 
 // An empty server is given this version for the customer, unless it has it already.
-pub spec fn is_next_stop(campaign: Campaign, from: VersionId, to: VersionId) -> Bool {
+spec fn is_next_stop(campaign: Campaign, from: VersionId, to: VersionId) -> Bool {
   campaign.skips_nothing(from, to)
     and (Int(to) == campaign.versions.size - 1 or campaign.is_upgrade(from, to))
 }
