@@ -1,6 +1,6 @@
 // Finds the customers whose freezes are tying up nearly empty machines, and counts for how long.
 import ./calendar { Freeze, Minute }
-import ./campaign { Campaign, CustomerId, ServerId, VersionId }
+import ./campaign { Campaign, Customer, CustomerId, ServerId, VersionId }
 import ./fleet { Fleet, Loads }
 import ./holdups_spec {
   costs_a_window, could_leave, could_take, has_somewhere_to_go, is_fair, is_worth_emptying,
@@ -136,7 +136,8 @@ fn Holdups.ongoing_freeze(self, id: CustomerId, home: ServerId, now: Minute) -> 
 }
 
 // Returns how soon customers could be moved off each server just to empty it. That's once its
-// one_move customers have gone, so it's none if one of them has to stay.
+// one_move customers have gone, so it's none if one of them has to stay. Finding their room is
+// slow, so it's also none if no other customer there has a freeze to blame.
 fn find_drain_times(
   campaign: Campaign,
   fleet: Fleet,
@@ -147,7 +148,13 @@ fn find_drain_times(
     if result.get(server) is some(some(_)) { may_be_emptied(campaign, fleet, loads, server, now) }
   }
 
-  var times = SideTable<ServerId, Minute?>.filled(campaign.servers, now)
+  var times = SideTable<ServerId, Minute?>.filled(campaign.servers, none)
+  for id: CustomerId, customer in campaign.customers {
+    if not customer.is_one_move and has_freeze_left(customer, now) {
+      times[fleet.customers[id].home] = now
+    }
+  }
+
   for id: CustomerId, customer in campaign.customers {
     if not customer.is_one_move { continue }
     home = fleet.customers[id].home
@@ -157,6 +164,10 @@ fn find_drain_times(
   }
 
   times
+}
+
+fn has_freeze_left(customer: Customer, now: Minute) -> Bool {
+  customer.calendar.freezes.any(freeze => now < freeze.end)
 }
 
 // Returns how soon the customer could leave for an upgrade.
@@ -194,7 +205,7 @@ fn costly_freeze(
   }
 
   customer = campaign.customers[id]
-  if customer.calendar.freezes.all(freeze => freeze.end <= now) { return none }
+  if not has_freeze_left(customer, now) { return none }
 
   rested = max(now, fleet.customers[id].rests_until)
   ready = try room_ready_at(campaign, fleet, loads, id, drain_time, now)
