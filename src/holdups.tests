@@ -257,3 +257,20 @@ test "beside a one_move customer, making way counts from when that one could hav
   expect blamed(beside_one_move(9, 6)).is_empty()
   expect blamed(beside_one_move(10, 7)).is_empty()
 }
+
+// Tax could only make way, by moving to b. That needs both Bank and Fund to get onto c.
+test "it doesn't count if a one_move customer's only room is due to go to another" {
+  room: Amount = each(7, 8)
+  campaign = fortnight(
+    ["1", "2"],
+    [(100, "1"), (100, "1"), (room, "2")],
+    [
+      bank(4, "a"),
+      CustomerEntry { ..bank(4, "a"), name: "Fund" },
+      frozen(client("Tax", 10, "a", "daily 01:00-03:00"), 0, 7),
+      client("Mill", 90, "b", "daily 01:00-03:00"),
+    ],
+  ).to_campaign()
+
+  expect blamed(campaign).is_empty() == (room == 7)
+}
