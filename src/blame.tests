@@ -312,7 +312,7 @@ test "a lone customer is blamed just if it would have left in an earlier window"
   expect is_anyone_blamed(world) == would_have_left_sooner(world)
 }
 
-type Anchor = behind_required_version | too_large | no_window
+type Anchor = behind_required_version | too_large | no_window | has_rival
 
 // The first customer shares a server with a one_move customer that can't leave. Another server is
 // in use on the same version, by a customer that can't either.
@@ -332,6 +332,7 @@ test "beside a one_move customer that stays, nobody is blamed who wouldn't have 
   neighbor = match anchor {
     :behind_required_version => always
     :too_large => Tenant { ..always, size: 10 }
+    :has_rival => Tenant { ..always, size: 9 }
     :no_window => never_free
   }
 
@@ -339,13 +340,20 @@ test "beside a one_move customer that stays, nobody is blamed who wouldn't have 
     ..surroundings,
     nearly_empty_percent: 100,
     tenants: [Tenant { ..tenant, server: 0 }, neighbor, Tenant { ..never_free, server: 1 }],
-    one_moves: [false, true, false, false],
+    one_moves: [false, true, false, true],
   }
 
   world.is_required[2] = anchor is :behind_required_version
   for server in [0, 1] { world.servers[server].version = 1 }
   for server in [2, 3] {
     world.servers[server].extra_room = min(world.servers[server].extra_room, 9)
+  }
+
+  // The spares have room for just one of the two neighbors, and none for the first customer.
+  if anchor is :has_rival {
+    world.tenants[0].size = 10
+    world.tenants.push(neighbor)
+    for server, room in [1, 10, 9, 8] { world.servers[server].extra_room = room }
   }
 
   is_blamed =
