@@ -66,12 +66,14 @@ None.
   version that it may move to, or is empty. An empty one may have to be reinstalled first.
 - Room on a server that it has left only counts once that's reinstalled.
 - Room for a move that only serves to empty its server counts from when each `one_move` customer
-  there could have gone. It doesn't count while one has nowhere to go, or no window left.
+  there could have gone. It doesn't count while one has nowhere to go or no window left, or while
+  the week's plan gives its room to others.
 - A `one_move` customer may only move to the last version. If it's there already, or a required
   version is in the way, it has nowhere to go, so its freezes are never blamed.
 - That room is judged while the customer waits for the window, whoever gets it in the end. So a
   freeze can be named though the room would have gone anyway, and isn't named if the room went
-  before its machine was nearly empty. The same goes for a `one_move` neighbor's room.
+  before its machine was nearly empty. A freeze can also be named if a `one_move` neighbor loses its
+  room later, or its moves keep failing.
 - If several freezes cover the first time at which the move would fit, the one that ends last is
   blamed.
 - The controller looks for such freezes whenever it plans: when news comes, when a move is due, and

@@ -164,8 +164,9 @@ it, as when its room, or a `one_move` neighbor's, goes to another customer later
 see what it cost.
 
 It's only tested that a spare could have been reinstalled, and a `one_move` neighbor have gone, in
-time for the window. So is that a machine on the last version would really have been emptied, that
-the controller knows which servers a customer has left, and that no freeze is missed.
+time for the window. So is that the plan doesn't give that neighbor's room to others, that a machine
+on the last version would really have been emptied, that the controller knows which servers a
+customer has left, and that no freeze is missed.
 
 ### Planning
 The calendar finds the first time at which a move fits, whenever there is one, and the version that

@@ -2,6 +2,7 @@
 import ./calendar { Freeze, Minute }
 import ./campaign { CustomerId, ServerId }
 import ./faults { Faults }
+import ./fleet { Fleet }
 import ./holdups { Holdup, Tally }
 import ./planner
 import ./simulation { Simulation }
@@ -17,6 +18,7 @@ data Model {
   first_seen: List<(Minute, Holdup)> = [],
   last_losses: Map<CustomerId, Freeze> = Map(),
   reinstalls_ordered: Map<Int, Minute> = Map(),
+  unplaced: List<CustomerId> = [],
 }
 
 fn Model.count(edit self, from: Minute, to: Minute) {
@@ -27,7 +29,9 @@ fn Model.count(edit self, from: Minute, to: Minute) {
   }
 }
 
-fn Model.look(edit self, simulation: Simulation) {
+// Whose room goes to another is up to the planner, so this asks the real one.
+fn Model.look(edit self, simulation: Simulation, before_plan: Fleet) {
+  @unplaced = planner.plan(simulation.campaign, before_plan, simulation.now).unplaced
   for view in simulation.controller.fleet.servers.items {
     if view.reinstall is some(order) {
       _ = @reinstalls_ordered.get_or_insert(order.number, simulation.now)
@@ -100,6 +104,7 @@ fn Model.free_of_one_moves(self, simulation: Simulation, server: ServerId) -> Mi
       simulation.now
     } else {
       ready = max(view.rests_until, try @offers(simulation, id, none).min())
+      if @unplaced.has(id) { return none }
       try first_minute(ready, @world.end(), at => @diaries[Int(id)].time_left(at) >= tenant.needs())
     }
 
@@ -214,10 +219,12 @@ fn compare_with_model(world: World, faults: Faults, seed: Int) {
   var simulation = Simulation(world.campaign(), faults, seed)
   var model = Model { world, diaries: world.diaries() }
   var checked_at: Minute? = none
-  while simulation.step() {
+  loop {
+    before = copy simulation.controller.fleet
+    if not simulation.step() { break }
     if checked_at == simulation.controller.holdups.checked_at { continue }
     model.count(checked_at else simulation.now, simulation.now)
-    model.look(simulation)
+    model.look(simulation, before)
     checked_at = simulation.now
     for _, holdup in model.holding {
       if model.first_seen.has((simulation.now, holdup)) {

@@ -5,7 +5,7 @@ import ./calendar { Minute, day, hour }
 import ./campaign { Campaign }
 import ./fleet { Fleet, ServerView }
 import ./holdups { Holdup, Holdups }
-import ./planner { Trip }
+import ./planner { Plan, Trip }
 import ./protocol { Message, Move, Reinstall, Verdict, retry_minutes }
 
 // A customer that had to retreat is left in peace for this long.
@@ -38,8 +38,9 @@ pub fn Controller.wake(edit self, campaign: Campaign, now: Minute) -> Turn {
 
   if @next_plan <= now {
     @last_plan = now
-    turn.messages.append(@follow_plan(campaign, now))
-    turn.new_holdups = @holdups.update(campaign, @fleet, now)
+    plan = planner.plan(campaign, @fleet, now)
+    turn.messages.append(@follow_plan(campaign, plan, now))
+    turn.new_holdups = @holdups.update(campaign, @fleet, plan.unplaced, now)
   }
 
   if @next_retry is none and not turn.messages.is_empty() { @next_retry = now + retry_minutes }
@@ -51,8 +52,7 @@ fn Controller.open_orders(self) -> List<Message> {
     + @fleet.customers.items.filter_map(view => view.move.map(move => Message.reserve(move)))
 }
 
-fn Controller.follow_plan(edit self, campaign: Campaign, now: Minute) -> List<Message> {
-  plan = planner.plan(campaign, @fleet, now)
+fn Controller.follow_plan(edit self, campaign: Campaign, plan: Plan, now: Minute) -> List<Message> {
   var messages = List<Message>()
   for (server, version) in plan.reinstalls {
     order = Reinstall { number: @next_number(), server, version }

@@ -49,8 +49,14 @@ pub fn Holdups.stranding_freeze(self, campaign: Campaign, id: CustomerId) -> Fre
   }
 }
 
-// Returns the holdups that haven't been seen before.
-pub fn Holdups.update(edit self, campaign: Campaign, fleet: Fleet, now: Minute) -> List<Holdup> {
+// Returns the holdups that haven't been seen before. The plan has no room for those in `unplaced`.
+pub fn Holdups.update(
+  edit self,
+  campaign: Campaign,
+  fleet: Fleet,
+  unplaced: [CustomerId],
+  now: Minute,
+) -> List<Holdup> {
   // Nobody is blamed unless its freeze cost it a chance to leave a nearly empty machine.
   claim every holdup in result { is_fair(campaign, fleet, fleet.loads(campaign), holdup, now) }
   claim every holdup: Holdup {
@@ -61,7 +67,7 @@ pub fn Holdups.update(edit self, campaign: Campaign, fleet: Fleet, now: Minute) 
   @checked_at = now
 
   loads = fleet.loads(campaign)
-  drain_times = find_drain_times(campaign, fleet, loads, now)
+  drain_times = find_drain_times(campaign, fleet, loads, unplaced, now)
   var suspects = List<Holdup>()
   for id: CustomerId, _ in campaign.customers {
     invariant every holdup in suspects {
@@ -142,6 +148,7 @@ fn find_drain_times(
   campaign: Campaign,
   fleet: Fleet,
   loads: Loads,
+  unplaced: [CustomerId],
   now: Minute,
 ) -> SideTable<ServerId, Minute?> {
   claim every server: ServerId {
@@ -159,7 +166,7 @@ fn find_drain_times(
     if not customer.is_one_move { continue }
     home = fleet.customers[id].home
     others_gone = times[home] else continue
-    start = departure(campaign, fleet, loads, id, now)
+    start = if unplaced.has(id) { none } else { departure(campaign, fleet, loads, id, now) }
     times[home] = start.map(at => max(others_gone, at + customer.move_minutes))
   }
 

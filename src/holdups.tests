@@ -177,7 +177,7 @@ test "a controller that comes back after a freeze doesn't count the days since i
   campaign = lone([(1, 20)])
   var holdups = Holdups(campaign.start)
   for days in [0, 25] {
-    _ = holdups.update(campaign, Fleet(campaign), campaign.start + days * day)
+    _ = holdups.update(campaign, Fleet(campaign), [], campaign.start + days * day)
   }
 
   expect holdups.tallies.values() == [Tally { minutes: 20 * day, lowest_load: 10 }]
@@ -236,7 +236,7 @@ test "room on a server that the customer has left doesn't count" {
     fleet.customers[customer_id(campaign, "Tax")].former_homes = [server_id(campaign, "b")]
   }
 
-  expect holdups.update(campaign, fleet, campaign.start).is_empty() == has_left
+  expect holdups.update(campaign, fleet, [], campaign.start).is_empty() == has_left
 }
 
 // Bank can leave on Sunday the 7th, if it fits on c. Tax could only make way, by moving to b.

@@ -10,7 +10,12 @@ import ./fleet { Fleet }
 
 pub data Trip { customer: CustomerId, to: ServerId, start: Minute }
 
-pub data Plan { trips: List<Trip>, reinstalls: List<(ServerId, VersionId)> }
+// `unplaced` has the customers that could move this week, but were given no room for an upgrade.
+pub data Plan {
+  trips: List<Trip>,
+  reinstalls: List<(ServerId, VersionId)>,
+  unplaced: List<CustomerId>,
+}
 
 // A customer that could start to move within a week, to `nearest_stop` or a later version.
 data Traveler {
@@ -66,7 +71,8 @@ pub fn plan(campaign: Campaign, fleet: Fleet, now: Minute) -> Plan {
     }
   }
 
-  Plan { trips, reinstalls }
+  unplaced = draft.groups.flat_map(group => group.travelers.map(traveler => traveler.id))
+  Plan { trips, reinstalls, unplaced }
 }
 
 // Returns each of the servers that the plan would move anyone off, if nobody there had a freeze.
