@@ -117,8 +117,14 @@ pub fn Calendar.fits(self, start: Minute, length: Size) -> Bool {
   @closes_at(start, start + length) == start + length
 }
 
+fn Freeze.is_in_the_way(self, start: Minute, length: Size) -> Bool {
+  claim result == @overlaps(start, length)
+
+  @start < start + length and start < @end
+}
+
 pub fn Calendar.is_frozen_during(self, start: Minute, length: Size) -> Bool {
-  @freezes.any(freeze => freeze.start < start + length and start < freeze.end)
+  @freezes.any(freeze => freeze.is_in_the_way(start, length))
 }
 
 // Returns the first time from `earliest` to `latest` at which `length` minutes of work fit.
@@ -206,8 +212,7 @@ pub fn Calendar.blocking_freeze(
     freeze_blocks(self, freeze, start, length)
   }
 
-  overlapping = @freezes.filter(freeze => freeze.start < start + length and start < freeze.end)
-  overlapping.max_by(freeze => freeze.end)
+  @freezes.filter(freeze => freeze.is_in_the_way(start, length)).max_by(freeze => freeze.end)
 }
 
 proof fn freeze_blocks(calendar: Calendar, freeze: Freeze, start: Int, length: Int) {

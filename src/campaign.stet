@@ -38,6 +38,13 @@ pub fn Customer.minutes_needed(self) -> Size { @move_minutes + @retreat_minutes 
 
 pub fn Campaign.customer(self, id: CustomerId) -> read Customer { @customers[id] }
 
+// Returns the first time from `earliest` on at which the customer's move and retreat would fit, or
+// none if it has no such time before the campaign ends.
+pub fn Campaign.next_start(self, customer: Customer, earliest: Minute) -> Minute? {
+  length = customer.minutes_needed()
+  customer.calendar.next_start(earliest, @end - length, length)
+}
+
 pub fn Campaign.target(self) -> VersionId {
   claim Int(result) == @versions.size - 1
 

@@ -40,13 +40,7 @@ pub fn Holdups.tallies_at(self, now: Minute) -> Map<Holdup, Tally> {
 // it.
 pub fn Holdups.stranding_freeze(self, campaign: Campaign, id: CustomerId) -> Freeze? {
   freeze = try @last_losses.get(id)
-  customer = campaign.customers[id]
-  length = customer.minutes_needed()
-  if customer.calendar.next_start(freeze.end, campaign.end - length, length) is none {
-    freeze
-  } else {
-    none
-  }
+  if campaign.next_start(campaign.customers[id], freeze.end) is none { freeze } else { none }
 }
 
 // Returns the holdups that haven't been seen before. The plan has no room for those in `unplaced`.
@@ -187,14 +181,12 @@ fn departure(
 ) -> Minute? {
   claim if result is not none { could_leave(campaign, fleet, loads, id, now) }
 
-  customer = campaign.customers[id]
-  length = customer.minutes_needed()
   view = fleet.customers[id]
   if view.move is not none { return now }
 
   ready = try room_ready_at(campaign, fleet, loads, id, none, now)
   rested = max(now, view.rests_until)
-  customer.calendar.next_start(max(rested, ready), campaign.end - length, length)
+  campaign.next_start(campaign.customers[id], max(rested, ready))
 }
 
 // Returns the freeze that takes away the customer's next chance to move.

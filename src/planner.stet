@@ -153,8 +153,7 @@ fn find_groups(campaign: Campaign, fleet: Fleet, now: Minute) -> List<Group> {
     }
 
     earliest = max(now, view.rests_until)
-    length = customer.minutes_needed()
-    match customer.calendar.next_start(earliest, campaign.end - length, length) {
+    match campaign.next_start(customer, earliest) {
       some(start) if start <= earliest + week => {
         group.travelers.push(Traveler {
           id,
