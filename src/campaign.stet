@@ -98,6 +98,7 @@ pub fn Campaign.next_stop(self, from: VersionId) -> VersionId {
   @target()
 }
 
+// The move is an upgrade, and skips no required version.
 pub fn Campaign.reaches_next_stop(self, from: VersionId, to: VersionId) -> Bool {
   claim result == (@skips_nothing(from, to) and @is_upgrade(from, to))
 
@@ -105,12 +106,12 @@ pub fn Campaign.reaches_next_stop(self, from: VersionId, to: VersionId) -> Bool 
 }
 
 // Returns the oldest version that the customer may move to, or none if it has to stay where it is.
-// The newest is the next stop.
-pub fn Campaign.nearest_stop(self, customer: Customer, from: VersionId) -> VersionId? {
+// That's its own version, unless it has `one_move`. The newest is the next stop.
+pub fn Campaign.oldest_allowed(self, customer: Customer, from: VersionId) -> VersionId? {
   claim if from <= @target() {
     match result {
-      some(nearest) => @may_move(customer, from, nearest) and every to: VersionId {
-        if @may_move(customer, from, to) { nearest <= to }
+      some(oldest) => @may_move(customer, from, oldest) and every to: VersionId {
+        if @may_move(customer, from, to) { oldest <= to }
       }
       none => every to: VersionId { not @may_move(customer, from, to) }
     }

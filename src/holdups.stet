@@ -226,11 +226,11 @@ fn room_ready_at(
 
   customer = campaign.customers[id]
   version = fleet.version_of(id)
-  nearest = try campaign.nearest_stop(customer, version)
+  oldest = try campaign.oldest_allowed(customer, version)
   stop = campaign.next_stop(version)
   prove every to: VersionId {
     (Int(to) < campaign.versions.size and campaign.may_move(customer, version, to))
-      == (nearest <= to <= stop)
+      == (oldest <= to <= stop)
   }
 
   var soonest: Minute? = none
@@ -246,7 +246,7 @@ fn room_ready_at(
     // Taking up an empty server frees nothing, so that's only done on the next stop.
     view = fleet.servers[server]
     to = if loads[server] > 0 { view.version else continue } else { stop }
-    if not nearest <= to <= stop { continue }
+    if not oldest <= to <= stop { continue }
 
     is_ready = view.version == to and view.reinstall is none
     if is_ready and fleet.customers[id].former_homes.has(server) { continue }
@@ -257,7 +257,7 @@ fn room_ready_at(
       now + campaign.reinstall_minutes
     }
 
-    allowed = if version < to and to == stop { now } else { drain_time else continue }
+    allowed = if campaign.reaches_next_stop(version, to) { now } else { drain_time else continue }
     ready = max(installed, allowed)
     if ready <= now { return now }
     soonest = min(ready, soonest else ready)

@@ -319,10 +319,16 @@ fn Host.may_start(self, campaign: Campaign, now: Minute, move: Move) -> Bool {
   @stay(move.customer) == :living
     and @system is :running(version)
     and campaign.allows_move(customer, version, move.version)
-    and (campaign.reaches_next_stop(version, move.version)
-      or not @rooms.any((id, _) => campaign.customers[id].is_one_move))
+    and not @must_wait_for_one_move(campaign, version, move.version)
     and now + customer.minutes_needed() <= campaign.end
     and customer.calendar.fits(now, customer.minutes_needed())
+}
+
+// A move that's no upgrade only serves to empty this server. Its outage could be for nothing while
+// a one_move customer has room here, since that one may never get away.
+fn Host.must_wait_for_one_move(self, campaign: Campaign, from: VersionId, to: VersionId) -> Bool {
+  not campaign.reaches_next_stop(from, to)
+    and @rooms.any((id, _) => campaign.customers[id].is_one_move)
 }
 
 // Returns none unless this server is waiting for the move's verdict.

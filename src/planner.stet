@@ -17,12 +17,12 @@ pub data Plan {
   unplaced: List<CustomerId>,
 }
 
-// A customer that could start to move within a week, to `nearest_stop` or a later version.
+// A customer that could start to move within a week, to `oldest_allowed` or a later version.
 data Traveler {
   id: CustomerId,
   size: Int,
   version: VersionId,
-  nearest_stop: VersionId,
+  oldest_allowed: VersionId,
   start: Minute,
   former_homes: [ServerId],
 }
@@ -147,7 +147,7 @@ fn find_groups(campaign: Campaign, fleet: Fleet, now: Minute) -> List<Group> {
 
     group.load += customer.size
     version = fleet.version_of(id)
-    nearest_stop = campaign.nearest_stop(customer, version) else {
+    oldest_allowed = campaign.oldest_allowed(customer, version) else {
       group.outlook = :not_in_time
       continue
     }
@@ -159,7 +159,7 @@ fn find_groups(campaign: Campaign, fleet: Fleet, now: Minute) -> List<Group> {
           id,
           size: customer.size,
           version,
-          nearest_stop,
+          oldest_allowed,
           start,
           former_homes: view.former_homes,
         })
@@ -266,7 +266,7 @@ fn drain(campaign: Campaign, edit slots: Slots, group: Group) -> List<Trip>? {
   trial[group.server].role = :draining
   for traveler in group.travelers {
     stop = campaign.next_stop(traveler.version)
-    trips.push(try book(campaign, edit trial, traveler, traveler.nearest_stop, stop))
+    trips.push(try book(campaign, edit trial, traveler, traveler.oldest_allowed, stop))
   }
 
   slots = trial

@@ -118,7 +118,7 @@ fn obstacle(simulation: Simulation, id: CustomerId, version: VersionId) -> Text 
   }
 
   stop = campaign.next_stop(version)
-  if campaign.nearest_stop(customer, version) is none {
+  if campaign.oldest_allowed(customer, version) is none {
     return "it may only move once, and can't skip {campaign.versions[stop].name}"
   }
 
