@@ -214,7 +214,7 @@ fn audit_waits(world: World, diaries: [Diary], simulation: Simulation) {
   for trip in plan.trips {
     tenant = world.tenants[Int(trip.customer)]
     ready = if not plan.reinstalls.any(each => each.0 == trip.to) {
-      fleet.servers[trip.to].due else continue
+      fleet.servers[trip.to].reinstall?.due else continue
     } else {
       now + world.reinstall_time()
     }

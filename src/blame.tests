@@ -33,7 +33,7 @@ fn Model.count(edit self, from: Minute, to: Minute) {
 fn Model.look(edit self, simulation: Simulation, before_plan: Fleet) {
   @unplaced = planner.plan(simulation.campaign, before_plan, simulation.now).unplaced
   for view in simulation.controller.fleet.servers.items {
-    if view.reinstall is some(order) {
+    if view.reinstall?.order is some(order) {
       _ = @reinstalls_ordered.get_or_insert(order.number, simulation.now)
     }
   }
@@ -151,7 +151,7 @@ fn Model.offers(self, simulation: Simulation, id: CustomerId, makes_way: Minute?
       if version is some(running) and current <= running <= stop { offers.push(allowed) }
     } else if version != stop {
       offers.push(max(allowed, simulation.now + @world.reinstall_time()))
-    } else if simulation.controller.fleet.servers[server].reinstall is some(order) {
+    } else if simulation.controller.fleet.servers[server].reinstall?.order is some(order) {
       offers.push(max(allowed, @reinstalls_ordered[order.number] + @world.reinstall_time()))
     } else {
       offers.push(allowed)

@@ -3,7 +3,7 @@
 // whether the order was carried out.
 import ./calendar { Minute, day, hour }
 import ./campaign { Campaign }
-import ./fleet { Fleet, ServerView }
+import ./fleet { Fleet, OpenReinstall, ServerView }
 import ./holdups { Holdup, Holdups }
 import ./planner { Plan, Trip }
 import ./protocol { Message, Move, Reinstall, Verdict, retry_minutes }
@@ -48,7 +48,7 @@ pub fn Controller.wake(edit self, campaign: Campaign, now: Minute) -> Turn {
 }
 
 fn Controller.open_orders(self) -> List<Message> {
-  @fleet.servers.items.filter_map(view => view.reinstall.map(order => Message.reinstall(order)))
+  @fleet.servers.items.filter_map(view => view.reinstall.map(open => Message.reinstall(open.order)))
     + @fleet.customers.items.filter_map(view => view.move.map(move => Message.reserve(move)))
 }
 
@@ -56,12 +56,8 @@ fn Controller.follow_plan(edit self, campaign: Campaign, plan: Plan, now: Minute
   var messages = List<Message>()
   for (server, version) in plan.reinstalls {
     order = Reinstall { number: @next_number(), server, version }
-    @fleet.servers[server] = ServerView {
-      version,
-      reinstall: order,
-      due: now + campaign.reinstall_minutes,
-    }
-
+    reinstall = OpenReinstall { order, due: now + campaign.reinstall_minutes }
+    @fleet.servers[server] = ServerView { version, reinstall }
     messages.push(:reinstall(order))
   }
 
@@ -103,7 +99,7 @@ pub fn Controller.receive(edit self, now: Minute, message: Message) {
       @close_move(now, move, verdict)
     }
     :reinstall_ended(order, version) => {
-      if @fleet.servers[order.server].reinstall != order { return }
+      if @fleet.servers[order.server].reinstall?.order != order { return }
       @fleet.servers[order.server] = ServerView { version }
       if version == order.version {
         for edit view in @fleet.customers.items {

@@ -4,9 +4,11 @@ import ./calendar { Minute }
 import ./campaign { Campaign, CustomerId, ServerId, VersionId }
 import ./protocol { Move, Reinstall }
 
-// While a server is being reinstalled, `version` is the one that it's being given, and `due` is
-// when that should be done.
-pub data ServerView { version: VersionId?, reinstall: Reinstall? = none, due: Minute? = none }
+// A reinstall that has been ordered, and when it should be done.
+pub data OpenReinstall { order: Reinstall, due: Minute }
+
+// While a server is being reinstalled, `version` is the one that it's being given.
+pub data ServerView { version: VersionId?, reinstall: OpenReinstall? = none }
 
 // A customer that's moving takes up room both at `home` and at its destination. `former_homes` are
 // the servers that it has left, and that haven't been reinstalled since.

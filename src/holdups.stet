@@ -252,7 +252,7 @@ fn room_ready_at(
     if is_ready and fleet.customers[id].former_homes.has(server) { continue }
 
     installed = if view.version == to {
-      view.due else now
+      view.reinstall?.due else now
     } else {
       now + campaign.reinstall_minutes
     }

@@ -280,7 +280,7 @@ fn save_window(campaign: Campaign, fleet: Fleet, edit slots: Slots, edit trip: T
 
   // The controller plans again at a trip's start, so nobody waits for a reinstall that's overdue.
   customer = campaign.customers[trip.customer]
-  due = fleet.servers[trip.to].due else (now + campaign.reinstall_minutes)
+  due = fleet.servers[trip.to].reinstall?.due else (now + campaign.reinstall_minutes)
   window_end = customer.calendar.closes_at(now, campaign.end)
   if now < due and due + customer.minutes_needed() <= window_end {
     trip.start = due

@@ -1,7 +1,7 @@
 import ./calendar { day, hour }
 import ./campaign { Amount }
 import ./fixtures { bank, client, customer_id, fortnight, school, server_id, small }
-import ./fleet { ServerView }
+import ./fleet { OpenReinstall, ServerView }
 import ./protocol { Move, Reinstall }
 
 // Describes the plan on the given day of the campaign, with times in hours since its start.
@@ -142,8 +142,10 @@ test "it doesn't wait for a reinstall that's overdue" {
   var fleet = Fleet(campaign)
   fleet.servers[server] = ServerView {
     version,
-    reinstall: Reinstall { number: 1, server, version },
-    due: campaign.start,
+    reinstall: OpenReinstall {
+      order: Reinstall { number: 1, server, version },
+      due: campaign.start,
+    },
   }
 
   expect describe(campaign, fleet: fleet).last() == "Bank to c at 0"
