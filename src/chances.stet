@@ -4,43 +4,81 @@ import ./calendar { Freeze, Minute }
 import ./campaign { Campaign, Customer, CustomerId, ServerId, VersionId }
 import ./fleet { Fleet, Loads }
 import ./holdups_spec {
-  costs_a_window, could_leave, could_take, has_somewhere_to_go, may_be_emptied,
+  costs_a_window, could_leave, could_take, has_somewhere_to_go, loses_a_move, may_be_emptied,
 }
 
-// Returns how soon customers could be moved off each server just to empty it. That's once its
-// one_move customers have gone, so it's none if one of them has to stay. Finding their room is
-// slow, so it's also none if no other customer there has a freeze to blame.
-pub fn find_drain_times(
+// The moves that a search for room counts. A drain is a move that's no upgrade, and only serves to
+// empty the customer's server.
+type Moves = upgrades_only | with_drains(from: Minute)
+
+// Returns the freeze that takes away each customer's next chance to move, for those that have one.
+// The plan has no upgrade for the customers in `unplaced`.
+pub fn find_losses(
   campaign: Campaign,
   fleet: Fleet,
   loads: Loads,
   unplaced: [CustomerId],
   now: Minute,
-) -> SideTable<ServerId, Minute?> {
-  claim every server: ServerId {
-    if result.get(server) is some(some(_)) { may_be_emptied(campaign, fleet, loads, server, now) }
+) -> Map<CustomerId, Freeze> {
+  claim every id, freeze in result { loses_a_move(campaign, fleet, loads, id, freeze, now) }
+
+  var frozen = List<CustomerId>(), drain_sources = Set<ServerId>()
+  for id: CustomerId, customer in campaign.customers {
+    view = fleet.customers[id]
+    if view.move is not none or not has_freeze_left(customer, now) { continue }
+    frozen.push(id)
+    if not customer.is_one_move { drain_sources.add(view.home) }
   }
 
-  var times = SideTable<ServerId, Minute?>.filled(campaign.servers, none)
-  for id: CustomerId, customer in campaign.customers {
-    if not customer.is_one_move and has_freeze_left(customer, now) {
-      times[fleet.customers[id].home] = now
+  // Finding the one_move customers' room is slow, so this only asks about the servers that matter.
+  moves_off = find_moves_off(campaign, fleet, loads, drain_sources, unplaced, now)
+  var losses = Map<CustomerId, Freeze>()
+  for id in frozen {
+    moves: Moves = if campaign.customers[id].is_one_move {
+      :upgrades_only
+    } else {
+      moves_off[fleet.customers[id].home]
     }
+
+    losses[id] = costly_freeze(campaign, fleet, loads, id, moves, now) else continue
   }
 
-  for id: CustomerId, customer in campaign.customers {
-    if not customer.is_one_move { continue }
-    home = fleet.customers[id].home
-    others_gone = times[home] else continue
-    start = if unplaced.has(id) { none } else { departure(campaign, fleet, loads, id, now) }
-    times[home] = start.map(at => max(others_gone, at + customer.move_minutes))
-  }
-
-  times
+  losses
 }
 
 fn has_freeze_left(customer: Customer, now: Minute) -> Bool {
   customer.calendar.freezes.any(freeze => now < freeze.end)
+}
+
+// Returns the moves by which customers may leave each of the servers. Drains have to wait until its
+// one_move customers have gone, and so are ruled out if one of those has to stay.
+fn find_moves_off(
+  campaign: Campaign,
+  fleet: Fleet,
+  loads: Loads,
+  servers: Set<ServerId>,
+  unplaced: [CustomerId],
+  now: Minute,
+) -> Map<ServerId, Moves> {
+  claim every server, moves in result {
+    if moves is :with_drains(_) { may_be_emptied(campaign, fleet, loads, server, now) }
+  }
+
+  var moves_off = Map<ServerId, Moves>()
+  for server in servers { moves_off[server] = :with_drains(now) }
+
+  for id: CustomerId, customer in campaign.customers {
+    if not customer.is_one_move { continue }
+    home = fleet.customers[id].home
+    some(:with_drains(others_gone)) = moves_off.get(home) else continue
+    start = if unplaced.has(id) { none } else { departure(campaign, fleet, loads, id, now) }
+    moves_off[home] = match start {
+      some(at) => :with_drains(max(others_gone, at + customer.move_minutes))
+      none => :upgrades_only
+    }
+  }
+
+  moves_off
 }
 
 // Returns how soon the customer could leave for an upgrade.
@@ -56,45 +94,42 @@ fn departure(
   view = fleet.customers[id]
   if view.move is not none { return now }
 
-  ready = try room_ready_at(campaign, fleet, loads, id, none, now)
+  ready = try room_ready_at(campaign, fleet, loads, id, :upgrades_only, now)
   rested = max(now, view.rests_until)
   campaign.next_start(campaign.customers[id], max(rested, ready))
 }
 
 // Returns the freeze that takes away the customer's next chance to move.
-pub fn costly_freeze(
+fn costly_freeze(
   campaign: Campaign,
   fleet: Fleet,
   loads: Loads,
   id: CustomerId,
-  drain_time: Minute?,
+  moves: Moves,
   now: Minute,
 ) -> Freeze? {
   claim if result is some(freeze) {
-    has_somewhere_to_go(campaign, fleet, loads, id, drain_time is not none)
+    has_somewhere_to_go(campaign, fleet, loads, id, moves is :with_drains(_))
       and costs_a_window(campaign, fleet, id, freeze, now)
   }
 
   customer = campaign.customers[id]
-  if not has_freeze_left(customer, now) { return none }
-
   rested = max(now, fleet.customers[id].rests_until)
-  ready = try room_ready_at(campaign, fleet, loads, id, drain_time, now)
+  ready = try room_ready_at(campaign, fleet, loads, id, moves, now)
   customer.calendar.blocking_freeze(rested, ready, campaign.end, customer.minutes_needed())
 }
 
-// Returns how soon another server could take the customer, or none if it has nowhere to go. A move
-// that only serves to empty its server has to wait for `drain_time`.
+// Returns how soon another server could take the customer, or none if it has nowhere to go.
 fn room_ready_at(
   campaign: Campaign,
   fleet: Fleet,
   loads: Loads,
   id: CustomerId,
-  drain_time: Minute?,
+  moves: Moves,
   now: Minute,
 ) -> Minute? {
   claim (result is not none)
-    == has_somewhere_to_go(campaign, fleet, loads, id, drain_time is not none)
+    == has_somewhere_to_go(campaign, fleet, loads, id, moves is :with_drains(_))
 
   customer = campaign.customers[id]
   version = fleet.version_of(id)
@@ -108,7 +143,8 @@ fn room_ready_at(
   var soonest: Minute? = none
   for server: ServerId, machine in campaign.servers {
     invariant (soonest is not none) == any other: ServerId {
-      Int(other) < server and could_take(campaign, fleet, loads, other, id, drain_time is not none)
+      Int(other) < server
+        and could_take(campaign, fleet, loads, other, id, moves is :with_drains(_))
     }
 
     if server == fleet.customers[id].home or loads[server] + customer.size > machine.capacity {
@@ -129,7 +165,12 @@ fn room_ready_at(
       now + campaign.reinstall_minutes
     }
 
-    allowed = if campaign.reaches_next_stop(version, to) { now } else { drain_time else continue }
+    allowed = match moves {
+      _ if campaign.reaches_next_stop(version, to) => now
+      :with_drains(from) => from
+      :upgrades_only => continue
+    }
+
     ready = max(installed, allowed)
     if ready <= now { return now }
     soonest = min(ready, soonest else ready)

@@ -59,7 +59,7 @@ pub fn Holdups.update(
   @checked_at = now
 
   loads = fleet.loads(campaign)
-  drain_times = chances.find_drain_times(campaign, fleet, loads, unplaced, now)
+  losses = chances.find_losses(campaign, fleet, loads, unplaced, now)
   var suspects = List<Holdup>()
   for id: CustomerId, _ in campaign.customers {
     invariant every holdup in suspects {
@@ -70,7 +70,7 @@ pub fn Holdups.update(
 
     view = fleet.customers[id]
     if view.move is not none { continue }
-    costly = chances.costly_freeze(campaign, fleet, loads, id, drain_times[view.home], now)
+    costly = losses.get(id)
     if costly is some(freeze) { @last_losses[id] = freeze }
 
     if not is_nearly_empty(campaign, view.home, loads[view.home]) { continue }

@@ -108,6 +108,22 @@ pub spec fn costs_a_window(
     }
 }
 
+// The customer is at home, and the freeze costs it a move that the rules allow.
+pub spec fn loses_a_move(
+  campaign: Campaign,
+  fleet: Fleet,
+  loads: Loads,
+  id: CustomerId,
+  freeze: Freeze,
+  now: Int,
+) -> Bool {
+  view = fleet.customers.get(id) else return false
+  may_make_way = may_be_emptied(campaign, fleet, loads, view.home, now)
+  view.move is none
+    and has_somewhere_to_go(campaign, fleet, loads, id, may_make_way)
+    and costs_a_window(campaign, fleet, id, freeze, now)
+}
+
 spec fn is_outdated(campaign: Campaign, fleet: Fleet, server: ServerId) -> Bool {
   fleet.servers.get(server)?.version.map(version => Int(version)) != campaign.versions.size - 1
 }
@@ -134,11 +150,8 @@ pub spec fn is_fair(
   view = fleet.customers.get(holdup.customer) else return false
   machine = campaign.servers.get(Int(holdup.server)) else return false
   load = loads.get(holdup.server) else return false
-  may_make_way = may_be_emptied(campaign, fleet, loads, holdup.server, now)
   view.home == holdup.server
-    and view.move is none
     and is_worth_emptying(campaign, fleet, holdup.server)
     and load * 100 <= machine.capacity * campaign.nearly_empty_percent
-    and has_somewhere_to_go(campaign, fleet, loads, holdup.customer, may_make_way)
-    and costs_a_window(campaign, fleet, holdup.customer, holdup.freeze, now)
+    and loses_a_move(campaign, fleet, loads, holdup.customer, holdup.freeze, now)
 }
