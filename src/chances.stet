@@ -24,6 +24,8 @@ pub fn find_losses(
 
   var frozen = List<CustomerId>(), drain_sources = Set<ServerId>()
   for id: CustomerId, customer in campaign.customers {
+    invariant every other in frozen { fleet.customers.get(other)?.move is none }
+
     view = fleet.customers[id]
     if view.move is not none or not has_freeze_left(customer, now) { continue }
     frozen.push(id)
@@ -34,6 +36,10 @@ pub fn find_losses(
   moves_off = find_moves_off(campaign, fleet, loads, drain_sources, unplaced, now)
   var losses = Map<CustomerId, Freeze>()
   for id in frozen {
+    invariant every other, freeze in losses {
+      loses_a_move(campaign, fleet, loads, other, freeze, now)
+    }
+
     moves: Moves = if campaign.customers[id].is_one_move {
       :upgrades_only
     } else {
@@ -91,12 +97,13 @@ fn departure(
 ) -> Minute? {
   claim if result is not none { could_leave(campaign, fleet, loads, id, now) }
 
+  customer = campaign.customers[id]
   view = fleet.customers[id]
   if view.move is not none { return now }
 
   ready = try room_ready_at(campaign, fleet, loads, id, :upgrades_only, now)
   rested = max(now, view.rests_until)
-  campaign.next_start(campaign.customers[id], max(rested, ready))
+  campaign.next_start(customer, max(rested, ready))
 }
 
 // Returns the freeze that takes away the customer's next chance to move.

@@ -2,8 +2,8 @@
 import ./calendar { Freeze, Minute }
 import ./campaign { Campaign, CustomerId, ServerId }
 import ./chances
-import ./fleet { Fleet }
-import ./holdups_spec { is_fair, is_worth_emptying }
+import ./fleet { Fleet, Loads }
+import ./holdups_spec { is_fair, is_worth_emptying, loses_a_move }
 import ./planner
 
 pub data Holdup { customer: CustomerId, server: ServerId, freeze: Freeze }
@@ -41,7 +41,8 @@ pub fn Holdups.stranding_freeze(self, campaign: Campaign, id: CustomerId) -> Fre
   if campaign.next_start(campaign.customers[id], freeze.end) is none { freeze } else { none }
 }
 
-// Returns the holdups that haven't been seen before. The plan has no room for those in `unplaced`.
+// Returns the holdups that haven't been seen before. The plan has no upgrade for those in
+// `unplaced`.
 pub fn Holdups.update(
   edit self,
   campaign: Campaign,
@@ -55,30 +56,25 @@ pub fn Holdups.update(
     @tallies.has(holdup) == ((old @tallies).has(holdup) or result.has(holdup))
   }
 
+  loads = fleet.loads(campaign)
+  losses = chances.find_losses(campaign, fleet, loads, unplaced, now)
+  for id, freeze in losses { @last_losses[id] = freeze }
+
+  suspects = @find_suspects(campaign, fleet, loads, losses, now)
+  @record(keep_wanted(campaign, fleet, suspects, now), loads, now)
+}
+
+// Counts the time since the last check, and makes `found` the current holdups. Returns those of
+// them that haven't been seen before.
+fn Holdups.record(edit self, take found: List<Holdup>, loads: Loads, now: Minute) -> List<Holdup> {
+  claim every holdup in result { found.has(holdup) and not (old @tallies).has(holdup) }
+  claim every holdup: Holdup {
+    @tallies.has(holdup) == ((old @tallies).has(holdup) or result.has(holdup))
+  }
+
   @tallies = @tallies_at(now)
   @checked_at = now
 
-  loads = fleet.loads(campaign)
-  losses = chances.find_losses(campaign, fleet, loads, unplaced, now)
-  var suspects = List<Holdup>()
-  for id: CustomerId, _ in campaign.customers {
-    invariant every holdup in suspects {
-      if is_worth_emptying(campaign, fleet, holdup.server) {
-        @tallies.has(holdup) or is_fair(campaign, fleet, loads, holdup, now)
-      }
-    }
-
-    view = fleet.customers[id]
-    if view.move is not none { continue }
-    costly = losses.get(id)
-    if costly is some(freeze) { @last_losses[id] = freeze }
-
-    if not is_nearly_empty(campaign, view.home, loads[view.home]) { continue }
-    freeze = @ongoing_freeze(id, view.home, now) else costly else continue
-    suspects.push(Holdup { customer: id, server: view.home, freeze })
-  }
-
-  found = keep_wanted(campaign, fleet, suspects, now)
   news = found.filter(holdup => not @tallies.has(holdup))
   for place, holdup in found {
     invariant every other: Holdup {
@@ -94,11 +90,58 @@ pub fn Holdups.update(
   news
 }
 
+// Returns the freezes that hold customers on nearly empty machines, whether or not those machines
+// are wanted empty.
+fn Holdups.find_suspects(
+  self,
+  campaign: Campaign,
+  fleet: Fleet,
+  loads: Loads,
+  losses: Map<CustomerId, Freeze>,
+  now: Minute,
+) -> List<Holdup> {
+  proved require every id, freeze in losses {
+    loses_a_move(campaign, fleet, loads, id, freeze, now)
+  }
+
+  claim every holdup in result {
+    if is_worth_emptying(campaign, fleet, holdup.server) {
+      @tallies.has(holdup) or is_fair(campaign, fleet, loads, holdup, now)
+    }
+  }
+
+  var suspects = List<Holdup>()
+  for id: CustomerId, _ in campaign.customers {
+    invariant every holdup in suspects {
+      if is_worth_emptying(campaign, fleet, holdup.server) {
+        @tallies.has(holdup) or is_fair(campaign, fleet, loads, holdup, now)
+      }
+    }
+
+    view = fleet.customers[id]
+    if view.move is not none or not is_nearly_empty(campaign, view.home, loads[view.home]) {
+      continue
+    }
+
+    freeze = @ongoing_freeze(id, view.home, now) else losses.get(id) else continue
+    suspects.push(Holdup { customer: id, server: view.home, freeze })
+  }
+
+  suspects
+}
+
+// Once a freeze has cost a customer a window, it's to blame until it ends.
+fn Holdups.ongoing_freeze(self, id: CustomerId, home: ServerId, now: Minute) -> Freeze? {
+  @current.first_where(
+    each => each.customer == id and each.server == home and now < each.freeze.end
+  )?.freeze
+}
+
 fn is_nearly_empty(campaign: Campaign, server: ServerId, load: Int) -> Bool {
   load * 100 <= campaign.servers[server].capacity * campaign.nearly_empty_percent
 }
 
-// Returns the holdups whose machines are wanted empty. One on the last version is only emptied to
+// Returns the holdups whose machines are wanted empty. One on the last version is only drained to
 // make room for a customer that's behind.
 fn keep_wanted(campaign: Campaign, fleet: Fleet, holdups: [Holdup], now: Minute) -> List<Holdup> {
   claim every holdup in result {
@@ -108,10 +151,13 @@ fn keep_wanted(campaign: Campaign, fleet: Fleet, holdups: [Holdup], now: Minute)
   up_to_date = Set.of(holdups.map(holdup => holdup.server))
     .keys()
     .filter(server => fleet.servers[server].version == campaign.target())
-  drained = planner.drained_without_freezes(campaign, fleet, up_to_date, now)
+
+  // The planner only drains a server that fits a waiting customer, so this filter should drop none.
+  // But the planner isn't proved, and checking its answer here is what proves the claim above.
+  wanted = planner.drained_without_freezes(campaign, fleet, up_to_date, now)
+    .filter(server => fits_somebody_behind(campaign, fleet, server))
   holdups.filter(holdup => {
-    fleet.servers[holdup.server].version != campaign.target()
-      or (drained.has(holdup.server) and fits_somebody_behind(campaign, fleet, holdup.server))
+    fleet.servers[holdup.server].version != campaign.target() or wanted.has(holdup.server)
   })
 }
 
@@ -124,11 +170,4 @@ fn fits_somebody_behind(campaign: Campaign, fleet: Fleet, server: ServerId) -> B
   }
 
   false
-}
-
-// Once a freeze has cost a customer a window, it's to blame until it ends.
-fn Holdups.ongoing_freeze(self, id: CustomerId, home: ServerId, now: Minute) -> Freeze? {
-  @current.first_where(
-    each => each.customer == id and each.server == home and now < each.freeze.end
-  )?.freeze
 }
