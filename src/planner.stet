@@ -10,7 +10,8 @@ import ./fleet { Fleet }
 
 pub data Trip { customer: CustomerId, to: ServerId, start: Minute }
 
-// `unplaced` has the customers that could move this week, but were given no room for an upgrade.
+// `unplaced` has the customers that could move this week, but weren't booked for an upgrade. Each
+// either found no room for one, or already has the last version and needs none.
 pub data Plan {
   trips: List<Trip>,
   reinstalls: List<(ServerId, VersionId)>,
@@ -50,13 +51,13 @@ data Slot { version: VersionId?, free: Int, role: Role, is_ready: Bool }
 
 type Slots = SideTable<ServerId, Slot>
 
-// A plan in which just the upgrades are booked. The groups hold the travelers that are left.
-data Draft { slots: Slots, groups: List<Group>, trips: List<Trip> }
+// A plan in which just the upgrades are booked. Its groups hold the travelers that are left.
+data Draft { slots: Slots, ranked_groups: List<Group>, trips: List<Trip> }
 
 pub fn plan(campaign: Campaign, fleet: Fleet, now: Minute) -> Plan {
   draft = Draft(campaign, fleet, now)
   var slots = take draft.slots, trips = take draft.trips
-  trips.append(book_drains(campaign, edit slots, draft.groups))
+  trips.append(book_drains(campaign, edit slots, draft.ranked_groups))
   for edit trip in trips { save_window(campaign, fleet, edit slots, edit trip, now) }
   if fleet.has_everyone_arrived(campaign) {
     for edit slot in slots.items {
@@ -71,7 +72,7 @@ pub fn plan(campaign: Campaign, fleet: Fleet, now: Minute) -> Plan {
     }
   }
 
-  unplaced = draft.groups.flat_map(group => group.travelers.map(traveler => traveler.id))
+  unplaced = draft.ranked_groups.flat_map(group => group.travelers.map(traveler => traveler.id))
   Plan { trips, reinstalls, unplaced }
 }
 
@@ -87,32 +88,38 @@ pub fn drained_without_freezes(
 
   if servers.is_empty() { return [] }
   draft = Draft(campaign, fleet, now)
-  if waiting_sizes(campaign, draft.groups).is_empty() { return [] }
+  if waiting_sizes(campaign, draft.ranked_groups).is_empty() { return [] }
 
   var thawed = copy campaign
   for edit customer in thawed.customers { customer.calendar.freezes = [] }
-  thawed_groups = find_groups(thawed, fleet, now)
+  thawed_by_server = find_groups(thawed, fleet, now)
   servers.filter(server => {
     var slots = copy draft.slots
-    groups = draft.groups
-      .map(group => if group.server == server { thawed_groups[Int(server)] } else { group })
-      .sorted_by(group => group.rank())
-    book_drains(campaign, edit slots, groups)
+    groups = draft.ranked_groups.map(group => if group.server == server {
+      thawed_by_server[server]
+    } else {
+      group
+    })
+
+    book_drains(campaign, edit slots, ranked(groups))
       .any(trip => fleet.customers[trip.customer].home == server)
   })
 }
 
 fn Draft.new(campaign: Campaign, fleet: Fleet, now: Minute) -> Draft {
   var slots = find_slots(campaign, fleet)
-  var groups = find_groups(campaign, fleet, now)
-  groups.sort_by(group => group.rank())
-
-  var trips = book_whole_server(campaign, fleet, edit slots, edit groups)
-  trips.append(book_upgrades(campaign, edit slots, edit groups))
-  Draft { slots, groups, trips }
+  by_server = find_groups(campaign, fleet, now)
+  var ranked_groups = ranked(take by_server.items)
+  var trips = book_whole_server(campaign, fleet, edit slots, edit ranked_groups)
+  trips.append(book_upgrades(campaign, edit slots, edit ranked_groups))
+  Draft { slots, ranked_groups, trips }
 }
 
-fn Group.rank(self) -> (Int, Int, Int) { (Int(@outlook), @load, Int(@server)) }
+// Puts the groups in the order in which they get room: the soonest to empty, then the lightest.
+fn ranked(take groups: List<Group>) -> List<Group> {
+  groups.sort_by(group => (Int(group.outlook), group.load, Int(group.server)))
+  groups
+}
 
 fn find_slots(campaign: Campaign, fleet: Fleet) -> Slots {
   loads = fleet.loads(campaign)
@@ -135,7 +142,7 @@ fn find_slots(campaign: Campaign, fleet: Fleet) -> Slots {
   slots
 }
 
-fn find_groups(campaign: Campaign, fleet: Fleet, now: Minute) -> List<Group> {
+fn find_groups(campaign: Campaign, fleet: Fleet, now: Minute) -> SideTable<ServerId, Group> {
   var groups = SideTable<ServerId, Group>.new()
   for id: ServerId, _ in campaign.servers { groups.push(Group { server: id }) }
 
@@ -171,7 +178,7 @@ fn find_groups(campaign: Campaign, fleet: Fleet, now: Minute) -> List<Group> {
 
   // Large customers are the hardest to fit, so they choose first.
   for edit group in groups.items { group.travelers.sort_by(traveler => -traveler.size) }
-  take groups.items
+  groups
 }
 
 // Sets room aside on one server for everyone on another, and closes that one to arrivals. This
