@@ -7,6 +7,7 @@
 import ./calendar { Minute, week }
 import ./campaign { Campaign, CustomerId, ServerId, VersionId }
 import ./fleet { Fleet }
+import ./protocol { Move }
 
 pub data Trip { customer: CustomerId, to: ServerId, start: Minute }
 
@@ -17,6 +18,9 @@ pub data Plan {
   reinstalls: List<(ServerId, VersionId)>,
   unplaced: List<CustomerId>,
 }
+
+// The versions from `oldest` to `newest`.
+data Versions { oldest: VersionId, newest: VersionId }
 
 // A customer that could start to move within a week, to `oldest_allowed` or a later version.
 data Traveler {
@@ -201,22 +205,25 @@ fn book_whole_server(
     }
 
     // A customer that's on its way to some other server may yet come back, so it needs room too.
+    // Nobody can be going back, since a server that it has left has no newer version than its own.
     leaving = moves.filter(move => move.from == from)
-    stop = campaign.next_stop(version)
-    to = set_aside(campaign, edit slots, stop, stop, [], server => {
-      loads[from] - leaving.sum(move => if move.to == server {
-        Int(campaign.customers[move.customer].size)
-      } else {
-        0
-      })
+    versions = only(campaign.next_stop(version))
+    to = choose_server(campaign, slots, versions, (server, slot) => {
+      slot.free >= loads[from] - room_held(campaign, leaving, server)
     }) else continue
 
+    slots[to].set_aside(loads[from] - room_held(campaign, leaving, to), versions)
     slots[from].role = :next_spare
     travelers = replace(edit group.travelers, [])
     return travelers.map(traveler => Trip { customer: traveler.id, to, start: traveler.start })
   }
 
   []
+}
+
+// Returns the room that the server already holds for these moves.
+fn room_held(campaign: Campaign, moves: [Move], server: ServerId) -> Int {
+  moves.sum(move => if move.to == server { Int(campaign.customers[move.customer].size) } else { 0 })
 }
 
 // Books as many travelers as fit onto their next version, and removes those from their groups.
@@ -226,7 +233,7 @@ fn book_upgrades(campaign: Campaign, edit slots: Slots, edit groups: List<Group>
     group.travelers.retain(traveler => {
       stop = campaign.next_stop(traveler.version)
       if stop == traveler.version { return true }
-      trips.push(book(campaign, edit slots, traveler, stop, stop) else return true)
+      trips.push(book(campaign, edit slots, traveler, only(stop)) else return true)
       false
     })
   }
@@ -272,8 +279,9 @@ fn drain(campaign: Campaign, edit slots: Slots, group: Group) -> List<Trip>? {
   var trial = copy slots, trips = List<Trip>()
   trial[group.server].role = :draining
   for traveler in group.travelers {
-    stop = campaign.next_stop(traveler.version)
-    trips.push(try book(campaign, edit trial, traveler, traveler.oldest_allowed, stop))
+    newest = campaign.next_stop(traveler.version)
+    versions = Versions { oldest: traveler.oldest_allowed, newest }
+    trips.push(try book(campaign, edit trial, traveler, versions))
   }
 
   slots = trial
@@ -325,58 +333,52 @@ fn find_ready_room(campaign: Campaign, fleet: Fleet, slots: Slots, trip: Trip) -
   candidates.min_by(id => (slots[id].role is :spare | :next_spare, slots[id].free))
 }
 
-fn book(
-  campaign: Campaign,
-  edit slots: Slots,
-  traveler: Traveler,
-  oldest: VersionId,
-  newest: VersionId,
-) -> Trip? {
-  to = try set_aside(
-    campaign,
-    edit slots,
-    oldest,
-    newest,
-    traveler.former_homes,
-    _ => traveler.size,
-  )
+// Books the traveler onto a server with one of the versions. A former home only counts if it's
+// reinstalled first.
+fn book(campaign: Campaign, edit slots: Slots, traveler: Traveler, versions: Versions) -> Trip? {
+  to = try choose_server(campaign, slots, versions, (server, slot) => {
+    slot.free >= traveler.size
+      and not (slot.is_ready and slot.runs_one_of(versions) and traveler.former_homes.has(server))
+  })
+
+  slots[to].set_aside(traveler.size, versions)
   Trip { customer: traveler.id, to, start: traveler.start }
 }
 
-// Sets room aside on the fullest server that runs a version from `oldest` to `newest`. As a last
-// resort, it gives a spare the newest of those. A former home only counts if it's reinstalled
-// first.
-fn set_aside(
+// Returns the fullest suitable server that's open to arrivals and runs one of the versions. A spare
+// is the last resort, and may run any.
+fn choose_server(
   campaign: Campaign,
-  edit slots: Slots,
-  oldest: VersionId,
-  newest: VersionId,
-  former_homes: [ServerId],
-  room_needed: fn(ServerId) -> Int,
+  slots: Slots,
+  versions: Versions,
+  is_suitable: fn(ServerId, Slot) -> Bool,
 ) -> ServerId? {
   var best: (ServerId, (Bool, Bool, Int))? = none
   for id: ServerId, _ in campaign.servers {
     slot = slots[id]
-    if slot.role is :next_spare | :draining or slot.free < room_needed(id) { continue }
-    needs_reinstall = not slot.runs_one_of(oldest, newest)
+    if slot.role is :next_spare | :draining or not is_suitable(id, slot) { continue }
+    needs_reinstall = not slot.runs_one_of(versions)
     if needs_reinstall and slot.role is not :spare { continue }
-    if slot.is_ready and not needs_reinstall and former_homes.has(id) { continue }
     cost = (slot.role is :spare, needs_reinstall, slot.free)
     if best is not some((_, lowest)) or cost < lowest { best = (id, cost) }
   }
 
-  (to, _) = try best
-  edit slot = slots[to]
-  if not slot.runs_one_of(oldest, newest) {
-    slot.version = newest
-    slot.is_ready = false
+  (try best).0
+}
+
+// A spare that runs none of the versions is given the newest.
+fn Slot.set_aside(edit self, room: Int, versions: Versions) {
+  if not @runs_one_of(versions) {
+    @version = versions.newest
+    @is_ready = false
   }
 
-  slot.free -= room_needed(to)
-  slot.role = :receiving
-  to
+  @free -= room
+  @role = :receiving
 }
 
-fn Slot.runs_one_of(self, oldest: VersionId, newest: VersionId) -> Bool {
-  @version is some(version) and oldest <= version <= newest
+fn Slot.runs_one_of(self, versions: Versions) -> Bool {
+  @version is some(version) and versions.oldest <= version <= versions.newest
 }
+
+fn only(version: VersionId) -> Versions { Versions { oldest: version, newest: version } }
