@@ -62,22 +62,18 @@ pub fn plan(campaign: Campaign, fleet: Fleet, now: Minute) -> Plan {
   draft = Draft(campaign, fleet, now)
   var slots = take draft.slots, trips = take draft.trips
   trips.append(book_drains(campaign, edit slots, draft.ranked_groups))
-  for edit trip in trips { save_window(campaign, fleet, edit slots, edit trip, now) }
-  if fleet.has_everyone_arrived(campaign) {
-    for edit slot in slots.items {
-      if slot.role is :spare { slot.version = campaign.target() }
-    }
-  }
 
-  var reinstalls = List<(ServerId, VersionId)>()
-  for id: ServerId, _ in campaign.servers {
-    if slots[id].version is some(version) and fleet.servers[id].version != version {
-      reinstalls.push((id, version))
+  // A customer whose window is open waits for its server's reinstall only if it has time to.
+  for edit trip in trips {
+    if trip.start > now or slots[trip.to].is_ready { continue }
+    match start_after_reinstall(campaign, fleet, trip, now) {
+      some(start) => trip.start = start
+      none => rebook_onto_ready_server(campaign, fleet, edit slots, edit trip)
     }
   }
 
   unplaced = draft.ranked_groups.flat_map(group => group.travelers.map(traveler => traveler.id))
-  Plan { trips, reinstalls, unplaced }
+  Plan { trips, reinstalls: find_reinstalls(campaign, fleet, slots), unplaced }
 }
 
 // Returns each of the servers that the plan would move anyone off, if nobody there had a freeze.
@@ -288,30 +284,23 @@ fn drain(campaign: Campaign, edit slots: Slots, group: Group) -> List<Trip>? {
   trips
 }
 
-// Sends a customer to a ready server, if waiting for a reinstall would cost it the window that's
-// open. This comes after all the bookings, so it only takes room that nobody else is due to get.
-fn save_window(campaign: Campaign, fleet: Fleet, edit slots: Slots, edit trip: Trip, now: Minute) {
-  if trip.start > now or slots[trip.to].is_ready { return }
-
-  // The controller plans again at a trip's start, so nobody waits for a reinstall that's overdue.
+// Returns when the reinstall of the trip's server is due, if the move and its retreat would then
+// still fit the window that's open. The controller plans again at a trip's start, so nobody waits
+// for a reinstall that's overdue.
+fn start_after_reinstall(campaign: Campaign, fleet: Fleet, trip: Trip, now: Minute) -> Minute? {
   customer = campaign.customers[trip.customer]
   due = fleet.servers[trip.to].reinstall?.due else (now + campaign.reinstall_minutes)
   window_end = customer.calendar.closes_at(now, campaign.end)
-  if now < due and due + customer.minutes_needed() <= window_end {
-    trip.start = due
-    return
-  }
+  if now < due and due + customer.minutes_needed() <= window_end { due } else { none }
+}
 
+// This comes after all the bookings, so it only takes room that nobody else is due to get. If
+// there's none, the trip stays as it is.
+fn rebook_onto_ready_server(campaign: Campaign, fleet: Fleet, edit slots: Slots, edit trip: Trip) {
   to = find_ready_room(campaign, fleet, slots, trip) else return
-  slots[to].free -= customer.size
-
-  // A spare that nobody needs any more keeps its version.
-  edit unused = slots[trip.to]
-  unused.free += customer.size
-  if unused.free == campaign.servers[trip.to].capacity {
-    unused.version = fleet.servers[trip.to].version
-  }
-
+  size = campaign.customers[trip.customer].size
+  slots[trip.to].free += size
+  slots[to].free -= size
   trip.to = to
 }
 
@@ -331,6 +320,26 @@ fn find_ready_room(campaign: Campaign, fleet: Fleet, slots: Slots, trip: Trip) -
   }
 
   candidates.min_by(id => (slots[id].role is :spare | :next_spare, slots[id].free))
+}
+
+// A spare is only reinstalled if somebody is still booked onto it, or every customer has arrived.
+fn find_reinstalls(campaign: Campaign, fleet: Fleet, slots: Slots) -> List<(ServerId, VersionId)> {
+  has_everyone_arrived = fleet.has_everyone_arrived(campaign)
+  var reinstalls = List<(ServerId, VersionId)>()
+  for id: ServerId, machine in campaign.servers {
+    slot = slots[id]
+    version = if has_everyone_arrived and slot.role is :spare {
+      campaign.target()
+    } else if slot.free < machine.capacity {
+      slot.version else continue
+    } else {
+      continue
+    }
+
+    if fleet.servers[id].version != version { reinstalls.push((id, version)) }
+  }
+
+  reinstalls
 }
 
 // Books the traveler onto a server with one of the versions. A former home only counts if it's
