@@ -119,7 +119,7 @@ test "no plan moves a one_move customer to make room, or others off a server tha
 }
 
 // A plan's promise of room doesn't count here. Only where the customers end up does.
-test "no one_move customer is left on a server after somebody was moved just to empty it" (
+test "no one_move customer is left on a server after somebody was drained off it" (
   surroundings: World,
   tenants: [Tenant; 5],
   one_move: Small,

@@ -124,9 +124,14 @@ fn has_left(simulation: Simulation, id: CustomerId, server: ServerId) -> Bool {
     })?.event is some(:arrived(_))
 }
 
-// Returns when each server that has room for the customer could take it. It may only make way, with
-// no upgrade, from the time that's given.
-fn Model.offers(self, simulation: Simulation, id: CustomerId, makes_way: Minute?) -> List<Minute> {
+// Returns when each server that has room for the customer could take it. It may only be drained,
+// with no upgrade, from the time that's given.
+fn Model.offers(
+  self,
+  simulation: Simulation,
+  id: CustomerId,
+  drains_from: Minute?,
+) -> List<Minute> {
   home = simulation.controller.fleet.customers[id].home
   current = version_on(simulation, home) else panic("a home has a version")
   var stop = min(current + 1, 3)
@@ -145,7 +150,7 @@ fn Model.offers(self, simulation: Simulation, id: CustomerId, makes_way: Minute?
     version = version_on(simulation, server)
     if (load > 0 or version == stop) and has_left(simulation, id, server) { continue }
     is_upgrade = current < 3 and (load == 0 or version == stop)
-    allowed = if is_upgrade { simulation.now } else { makes_way else continue }
+    allowed = if is_upgrade { simulation.now } else { drains_from else continue }
     if load > 0 {
       if is_one_move and version != 3 { continue }
       if version is some(running) and current <= running <= stop { offers.push(allowed) }
@@ -168,8 +173,8 @@ fn Model.costly_freeze(self, simulation: Simulation, id: CustomerId) -> Freeze? 
   if tenant.freezes.is_empty() { return none }
 
   rested = max(simulation.now, simulation.controller.fleet.customers[id].rests_until)
-  makes_way = @free_of_one_moves(simulation, simulation.controller.fleet.customers[id].home)
-  ready = max(rested, try @offers(simulation, id, makes_way).min())
+  drains_from = @free_of_one_moves(simulation, simulation.controller.fleet.customers[id].home)
+  ready = max(rested, try @offers(simulation, id, drains_from).min())
   chance = try first_minute(ready, @world.end(), minute => diary.window_left(minute) >= needs)
   too_late = chance + min(diary.window_left(chance) - needs + 1, 1440)
   if first_minute(rested, too_late, minute => diary.time_left(minute) >= needs) is not none {
@@ -384,7 +389,7 @@ fn with_neighbor(surroundings: World, tenant: Tenant, neighbor: Tenant) -> World
   world
 }
 
-test "on any version, a customer is blamed if a freeze takes the window in which it would make way" (
+test "on any version, a customer is blamed if a freeze takes the window of its drain" (
   surroundings: World,
   tenant: Tenant,
   neighbor: Tenant,

@@ -80,8 +80,8 @@ pub fn Campaign.allows_move(self, customer: Customer, from: VersionId, to: Versi
   @allows_step(from, to) and (not customer.is_one_move or (from != to and to == @target()))
 }
 
-// The move reaches a version that the customer has to have. Any other only serves to empty a
-// server.
+// The move reaches a version that the customer has to have. Any other is a drain, which only serves
+// to empty a server.
 pub spec fn Campaign.is_upgrade(self, from: VersionId, to: VersionId) -> Bool {
   from < to and (Int(to) == @versions.size - 1 or @versions.get(Int(to))?.is_required == true)
 }

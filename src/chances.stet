@@ -4,11 +4,10 @@ import ./calendar { Freeze, Minute }
 import ./campaign { Campaign, Customer, CustomerId, ServerId, VersionId }
 import ./fleet { Fleet, Loads }
 import ./holdups_spec {
-  costs_a_window, could_leave, could_take, has_somewhere_to_go, loses_a_move, may_be_emptied,
+  costs_a_window, could_leave, could_take, has_somewhere_to_go, loses_a_move, may_be_drained,
 }
 
-// The moves that a search for room counts. A drain is a move that's no upgrade, and only serves to
-// empty the customer's server.
+// The moves that a search for room counts.
 type Moves = upgrades_only | with_drains(from: Minute)
 
 // Returns the freeze that takes away each customer's next chance to move, for those that have one.
@@ -67,7 +66,7 @@ fn find_moves_off(
   now: Minute,
 ) -> Map<ServerId, Moves> {
   claim every server, moves in result {
-    if moves is :with_drains(_) { may_be_emptied(campaign, fleet, loads, server, now) }
+    if moves is :with_drains(_) { may_be_drained(campaign, fleet, loads, server, now) }
   }
 
   var moves_off = Map<ServerId, Moves>()

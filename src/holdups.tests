@@ -57,7 +57,7 @@ fn blamed(campaign: Campaign, faults: Faults = Faults {}) -> List<Text> {
     .map((holdup, tally) => "{freeze_dates(holdup.freeze)}: {duration(tally.minutes)}")
 }
 
-// Solo already has the last version, and could make way by moving to b, which is too small for Big.
+// Solo already has the last version, and could be drained to b, which is too small for Big.
 fn in_the_way(freezes: [(Int, Int)], changes: [(Str, Str)] = []) -> Campaign {
   big = `{"name": "Big", "size": 95, "server": "c", `
     + `"move_minutes": 1, "retreat_minutes": 1, "windows": ["Sun 12:00-13:00"]},`
@@ -214,7 +214,7 @@ test "room on a server that's in use counts for it only on the last version" {
   expect blamed(campaign).is_empty() == (version != "2")
 }
 
-test "nor is its neighbor, for a machine on the last version that wouldn't be emptied" {
+test "nor is its neighbor, for a machine on the last version that wouldn't be drained" {
   is_one_move = each(true, false)
   neighbor = "\{\"name\": \"Other\", \"size\": 6, \"server\": \"a\", \"one_move\": {is_one_move}, "
     + `"move_minutes": 1, "retreat_minutes": 1, "windows": ["daily 01:00-02:00"]},`
@@ -239,7 +239,7 @@ test "room on a server that the customer has left doesn't count" {
   expect holdups.update(campaign, fleet, [], campaign.start).is_empty() == has_left
 }
 
-// Bank can leave on Sunday the 7th, if it fits on c. Tax could only make way, by moving to b.
+// Bank can leave on Sunday the 7th, if it fits on c. Tax could only be drained, to b.
 fn beside_one_move(bank_size: Amount, last_frozen_day: Int) -> Campaign {
   fortnight(
     ["1", "2"],
@@ -252,13 +252,13 @@ fn beside_one_move(bank_size: Amount, last_frozen_day: Int) -> Campaign {
   ).to_campaign()
 }
 
-test "beside a one_move customer, making way counts from when that one could have gone" {
+test "beside a one_move customer, a drain counts from when that one could have gone" {
   expect blamed(beside_one_move(9, 7)) == ["2027-03-01 to 2027-03-08: 8d"]
   expect blamed(beside_one_move(9, 6)).is_empty()
   expect blamed(beside_one_move(10, 7)).is_empty()
 }
 
-// Tax could only make way, by moving to b. That needs both Bank and Fund to get onto c.
+// Tax could only be drained, to b. That needs both Bank and Fund to get onto c.
 test "it doesn't count if a one_move customer's only room is due to go to another" {
   room: Amount = each(7, 8)
   campaign = fortnight(

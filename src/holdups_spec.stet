@@ -5,7 +5,7 @@ import ./fleet { Fleet, Loads }
 import ./holdups { Holdup }
 
 // The server has room for the customer, and runs a version that it may move to, or is empty and
-// could be given one. The customer wouldn't be going back, and unless it may make way, it would be
+// could be given one. The customer wouldn't be going back, and unless drains count, it would be
 // getting an upgrade.
 pub spec fn could_take(
   campaign: Campaign,
@@ -13,7 +13,7 @@ pub spec fn could_take(
   loads: Loads,
   server: ServerId,
   id: CustomerId,
-  may_make_way: Bool,
+  counts_drains: Bool,
 ) -> Bool {
   customer = campaign.customers.get(Int(id)) else return false
   machine = campaign.servers.get(Int(server)) else return false
@@ -29,14 +29,14 @@ pub spec fn could_take(
     return Int(from) <= last
       and (not customer.is_one_move or campaign.may_move(customer, from, campaign.target()))
       and not (has_left and there.version is some(kept) and is_next_stop(campaign, from, kept))
-      and (may_make_way or Int(from) < last)
+      and (counts_drains or Int(from) < last)
   }
 
   to = there.version else return false
   Int(to) < campaign.versions.size
     and campaign.may_move(customer, from, to)
     and not has_left
-    and (may_make_way or campaign.is_upgrade(from, to))
+    and (counts_drains or campaign.is_upgrade(from, to))
 }
 
 // An empty server is given this version for the customer, unless it has it already.
@@ -50,9 +50,11 @@ pub spec fn has_somewhere_to_go(
   fleet: Fleet,
   loads: Loads,
   id: CustomerId,
-  may_make_way: Bool,
+  counts_drains: Bool,
 ) -> Bool {
-  any server: ServerId { could_take(campaign, fleet, loads, server, id, may_make_way) }
+  any server: ServerId {
+    could_take(campaign, fleet, loads, server, id, counts_drains)
+  }
 }
 
 // The customer is on its way, or has room for an upgrade and a window before the campaign ends.
@@ -72,7 +74,7 @@ pub spec fn could_leave(
 }
 
 // No one_move customer has to stay on the server.
-pub spec fn may_be_emptied(
+pub spec fn may_be_drained(
   campaign: Campaign,
   fleet: Fleet,
   loads: Loads,
@@ -118,9 +120,9 @@ pub spec fn loses_a_move(
   now: Int,
 ) -> Bool {
   view = fleet.customers.get(id) else return false
-  may_make_way = may_be_emptied(campaign, fleet, loads, view.home, now)
+  counts_drains = may_be_drained(campaign, fleet, loads, view.home, now)
   view.move is none
-    and has_somewhere_to_go(campaign, fleet, loads, id, may_make_way)
+    and has_somewhere_to_go(campaign, fleet, loads, id, counts_drains)
     and costs_a_window(campaign, fleet, id, freeze, now)
 }
 

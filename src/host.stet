@@ -152,7 +152,7 @@ pub fn Host.handle(edit self, campaign: Campaign, now: Minute, input: Input) -> 
     }
   }
 
-  // Nobody goes offline just to empty a server that a one_move customer may yet be left on.
+  // Nobody is drained off a server that a one_move customer may yet be left on.
   claim every id: CustomerId {
     if (old self).stay(id) == :living and @stay(id) is some(:away(move, _)) {
       not holds_one_move(campaign, old self)
@@ -324,8 +324,8 @@ fn Host.may_start(self, campaign: Campaign, now: Minute, move: Move) -> Bool {
     and customer.calendar.fits(now, customer.minutes_needed())
 }
 
-// A move that's no upgrade only serves to empty this server. Its outage could be for nothing while
-// a one_move customer has room here, since that one may never get away.
+// A drain waits while a one_move customer has room here. That customer may never get away, and then
+// the server wouldn't be emptied, and the drain's outage would have been for nothing.
 fn Host.must_wait_for_one_move(self, campaign: Campaign, from: VersionId, to: VersionId) -> Bool {
   not campaign.reaches_next_stop(from, to)
     and @rooms.any((id, _) => campaign.customers[id].is_one_move)

@@ -568,7 +568,7 @@ test "another customer makes room for one with one_move, on its server" with sce
   )
 }
 
-test "a one_move customer that starts on the last version stays, and another makes way"
+test "a one_move customer that starts on the last version stays, and another is drained"
     with scenarios {
   mill = CustomerEntry { ..client("Mill", 80, "a", "Sat 08:00-16:00"), one_move: true }
   servers: List<(Amount, Str)> = [(100, "2"), (100, "3"), (100, "3")]
@@ -664,7 +664,7 @@ test "a spare gives it that room" with scenarios {
   )
 }
 
-test "nobody is moved to empty a server on which a one_move customer has to stay" with scenarios {
+test "nobody is drained off a server on which a one_move customer has to stay" with scenarios {
   customers = [
     client("Mill", 95, "a", "Sat 08:00-16:00"),
     bank(10, "b"),
@@ -791,7 +791,7 @@ fn moves_of(file: CampaignFile, name: Str) -> List<Text> {
 
 const saturday_night = "Sat 22:00-04:00"
 
-test "a customer isn't bounced between two servers that could each be emptied" with scenarios {
+test "a customer isn't bounced between two servers that could each be drained" with scenarios {
   servers: List<(Amount, Str)> = [(130, "1"), (170, "1"), (100, "2"), (5, "1")]
   var file = fortnight(["1", "2", "3"], servers, [
     client("Mill", 90, "a", "Mon-Fri 19:00-23:00"),
@@ -828,8 +828,7 @@ test "a customer takes idle room, and doesn't lose its window to a reinstall" wi
   expect_finish(file, "Sun 2027-03-07 00:30")
 }
 
-test "a neighbor isn't moved to empty a server, only to take the one_move customer's room"
-    with scenarios {
+test "a neighbor isn't drained, only to take the one_move customer's room" with scenarios {
   servers: List<(Amount, Str)> = [(60, "1"), (100, "1"), (10, "2"), (20, "1")]
   var file = fortnight(["1", "2"], servers, [
     CustomerEntry { ..bank(10, "a"), windows: ["Sun 10:00-12:00"] },

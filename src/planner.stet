@@ -46,7 +46,7 @@ data Group {
 }
 
 // A spare is empty, and may be given any version. The next spare has room set aside elsewhere for
-// all of its customers. A server is draining if it's being emptied for somebody that's waiting.
+// all of its customers. A server is draining if it has to make room for somebody that's waiting.
 type Role = spare | occupied | receiving | next_spare | draining
 
 // A server as the plan so far would leave it. Room isn't counted as free until its customer has
@@ -238,7 +238,7 @@ fn book_upgrades(campaign: Campaign, edit slots: Slots, edit groups: List<Group>
 }
 
 // Drains enough servers to make room for the travelers that are still waiting for an upgrade. A
-// move that gains no version costs its customer an outage, so none is booked for any other reason.
+// drain costs its customer an outage and is no upgrade, so none is booked for any other reason.
 fn book_drains(campaign: Campaign, edit slots: Slots, groups: [Group]) -> List<Trip> {
   waiting = waiting_sizes(campaign, groups)
   smallest = waiting.min() else return []

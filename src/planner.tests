@@ -65,7 +65,7 @@ test "a server isn't drained while a one_move customer on it has no room on the 
   expect describe(file.to_campaign()) == ["Bank to b at 1", "School to b at 14"]
 }
 
-test "if it has room, its neighbor is moved to empty the server only once it has gone" {
+test "if it has room, its neighbor is drained only once it has gone" {
   customers = [bank(10, "a"), school(20, "a"), client("Mill", 70, "b", "Sat 08:00-16:00")]
   campaign = fortnight(["1", "2"], [(80, "1"), (100, "1"), (10, "2")], customers).to_campaign()
   expect describe(campaign) == ["Bank to c at 1"]
