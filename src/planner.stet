@@ -55,6 +55,10 @@ data Slot { version: VersionId?, free: Int, role: Role, is_ready: Bool }
 
 type Slots = SideTable<ServerId, Slot>
 
+// Whether a server is a spare, whether it needs a reinstall, and its free room. So the fullest
+// server is the cheapest, and a spare is the last resort.
+type Cost = (Bool, Bool, Int)
+
 // A plan in which just the upgrades are booked. Its groups hold the travelers that are left.
 data Draft { slots: Slots, ranked_groups: List<Group>, trips: List<Trip> }
 
@@ -204,8 +208,8 @@ fn book_whole_server(
     // Nobody can be going back, since a server that it has left has no newer version than its own.
     leaving = moves.filter(move => move.from == from)
     versions = only(campaign.next_stop(version))
-    to = choose_server(campaign, slots, versions, (server, slot) => {
-      slot.free >= loads[from] - room_held(campaign, leaving, server)
+    to = cheapest_server(campaign, server => {
+      slots[server].cost(loads[from] - room_held(campaign, leaving, server), versions)
     }) else continue
 
     slots[to].set_aside(loads[from] - room_held(campaign, leaving, to), versions)
@@ -345,34 +349,38 @@ fn find_reinstalls(campaign: Campaign, fleet: Fleet, slots: Slots) -> List<(Serv
 // Books the traveler onto a server with one of the versions. A former home only counts if it's
 // reinstalled first.
 fn book(campaign: Campaign, edit slots: Slots, traveler: Traveler, versions: Versions) -> Trip? {
-  to = try choose_server(campaign, slots, versions, (server, slot) => {
-    slot.free >= traveler.size
-      and not (slot.is_ready and slot.runs_one_of(versions) and traveler.former_homes.has(server))
+  to = try cheapest_server(campaign, server => {
+    slot = slots[server]
+    cost = try slot.cost(traveler.size, versions)
+    if slot.is_ready and slot.runs_one_of(versions) and traveler.former_homes.has(server) {
+      return none
+    }
+
+    cost
   })
 
   slots[to].set_aside(traveler.size, versions)
   Trip { customer: traveler.id, to, start: traveler.start }
 }
 
-// Returns the fullest suitable server that's open to arrivals and runs one of the versions. A spare
-// is the last resort, and may run any.
-fn choose_server(
-  campaign: Campaign,
-  slots: Slots,
-  versions: Versions,
-  is_suitable: fn(ServerId, Slot) -> Bool,
-) -> ServerId? {
-  var best: (ServerId, (Bool, Bool, Int))? = none
+// A tie goes to the first. A server with no cost can't be used.
+fn cheapest_server(campaign: Campaign, cost_of: fn(ServerId) -> Cost?) -> ServerId? {
+  var best: (ServerId, Cost)? = none
   for id: ServerId, _ in campaign.servers {
-    slot = slots[id]
-    if slot.role is :next_spare | :draining or not is_suitable(id, slot) { continue }
-    needs_reinstall = not slot.runs_one_of(versions)
-    if needs_reinstall and slot.role is not :spare { continue }
-    cost = (slot.role is :spare, needs_reinstall, slot.free)
+    cost = cost_of(id) else continue
     if best is not some((_, lowest)) or cost < lowest { best = (id, cost) }
   }
 
   (try best).0
+}
+
+// Returns none unless the server is open to arrivals, has the room, and runs one of the versions or
+// is a spare.
+fn Slot.cost(self, room: Int, versions: Versions) -> Cost? {
+  if @role is :next_spare | :draining or @free < room { return none }
+  needs_reinstall = not @runs_one_of(versions)
+  if needs_reinstall and @role is not :spare { return none }
+  (@role is :spare, needs_reinstall, @free)
 }
 
 // A spare that runs none of the versions is given the newest.
