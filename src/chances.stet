@@ -10,7 +10,9 @@ import ./holdups_spec {
 // The moves that a search for room counts.
 type Moves = upgrades_only | with_drains(from: Minute)
 
-// Returns the freeze that takes away each customer's next chance to move, for those that have one.
+// The freeze that takes away each customer's next chance to move, if one does.
+pub type Losses = SideTable<CustomerId, Freeze?>
+
 // The plan has no upgrade for the customers in `unplaced`.
 pub fn find_losses(
   campaign: Campaign,
@@ -18,34 +20,40 @@ pub fn find_losses(
   loads: Loads,
   unplaced: [CustomerId],
   now: Minute,
-) -> Map<CustomerId, Freeze> {
-  claim every id, freeze in result { loses_a_move(campaign, fleet, loads, id, freeze, now) }
+) -> Losses {
+  claim every id: CustomerId {
+    if result.get(id) is some(some(freeze)) {
+      loses_a_move(campaign, fleet, loads, id, freeze, now)
+    }
+  }
 
-  var frozen = List<CustomerId>(), drain_sources = Set<ServerId>()
+  var frozen = List<CustomerId>(), drain_sources = List<ServerId>()
   for id: CustomerId, customer in campaign.customers {
     invariant every other in frozen { fleet.customers.get(other)?.move is none }
 
     view = fleet.customers[id]
     if view.move is not none or not has_freeze_left(customer, now) { continue }
     frozen.push(id)
-    if not customer.is_one_move { drain_sources.add(view.home) }
+    if not customer.is_one_move { drain_sources.push(view.home) }
   }
 
   // Finding the one_move customers' room is slow, so this only asks about the servers that matter.
   moves_off = find_moves_off(campaign, fleet, loads, drain_sources, unplaced, now)
-  var losses = Map<CustomerId, Freeze>()
+  var losses = Losses.filled(campaign.customers, none)
   for id in frozen {
-    invariant every other, freeze in losses {
-      loses_a_move(campaign, fleet, loads, other, freeze, now)
+    invariant every other: CustomerId {
+      if losses.get(other) is some(some(freeze)) {
+        loses_a_move(campaign, fleet, loads, other, freeze, now)
+      }
     }
 
     moves: Moves = if campaign.customers[id].is_one_move {
       :upgrades_only
     } else {
-      moves_off[fleet.customers[id].home]
+      moves_off[fleet.customers[id].home] else panic("its home was asked about")
     }
 
-    losses[id] = costly_freeze(campaign, fleet, loads, id, moves, now) else continue
+    losses[id] = costly_freeze(campaign, fleet, loads, id, moves, now)
   }
 
   losses
@@ -55,27 +63,30 @@ fn has_freeze_left(customer: Customer, now: Minute) -> Bool {
   customer.calendar.freezes.any(freeze => now < freeze.end)
 }
 
-// Returns the moves by which customers may leave each of the servers. Drains have to wait until its
-// one_move customers have gone, and so are ruled out if one of those has to stay.
+// Returns the moves by which customers may leave each of these servers, and none for any other.
+// Drains wait until a server's one_move customers have gone, and so are ruled out if one has to
+// stay.
 fn find_moves_off(
   campaign: Campaign,
   fleet: Fleet,
   loads: Loads,
-  servers: Set<ServerId>,
+  servers: [ServerId],
   unplaced: [CustomerId],
   now: Minute,
-) -> Map<ServerId, Moves> {
-  claim every server, moves in result {
-    if moves is :with_drains(_) { may_be_drained(campaign, fleet, loads, server, now) }
+) -> SideTable<ServerId, Moves?> {
+  claim every server: ServerId {
+    if result.get(server) is some(some(:with_drains(_))) {
+      may_be_drained(campaign, fleet, loads, server, now)
+    }
   }
 
-  var moves_off = Map<ServerId, Moves>()
+  var moves_off = SideTable<ServerId, Moves?>.filled(campaign.servers, none)
   for server in servers { moves_off[server] = :with_drains(now) }
 
   for id: CustomerId, customer in campaign.customers {
     if not customer.is_one_move { continue }
     home = fleet.customers[id].home
-    some(:with_drains(others_gone)) = moves_off.get(home) else continue
+    some(:with_drains(others_gone)) = moves_off[home] else continue
     start = if unplaced.has(id) { none } else { departure(campaign, fleet, loads, id, now) }
     moves_off[home] = match start {
       some(at) => :with_drains(max(others_gone, at + customer.move_minutes))

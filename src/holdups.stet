@@ -1,7 +1,7 @@
 // Finds the customers whose freezes are tying up nearly empty machines, and counts for how long.
 import ./calendar { Freeze, Minute }
 import ./campaign { Campaign, CustomerId, ServerId }
-import ./chances
+import ./chances { Losses }
 import ./fleet { Fleet, Loads }
 import ./holdups_spec { is_fair, is_worth_emptying, loses_a_move }
 import ./planner
@@ -58,7 +58,9 @@ pub fn Holdups.update(
 
   loads = fleet.loads(campaign)
   losses = chances.find_losses(campaign, fleet, loads, unplaced, now)
-  for id, freeze in losses { @last_losses[id] = freeze }
+  for id: CustomerId, _ in campaign.customers {
+    if losses[id] is some(freeze) { @last_losses[id] = freeze }
+  }
 
   suspects = @find_suspects(campaign, fleet, loads, losses, now)
   @record(keep_wanted(campaign, fleet, suspects, now), loads, now)
@@ -97,11 +99,13 @@ fn Holdups.find_suspects(
   campaign: Campaign,
   fleet: Fleet,
   loads: Loads,
-  losses: Map<CustomerId, Freeze>,
+  losses: Losses,
   now: Minute,
 ) -> List<Holdup> {
-  proved require every id, freeze in losses {
-    loses_a_move(campaign, fleet, loads, id, freeze, now)
+  proved require every id: CustomerId {
+    if losses.get(id) is some(some(freeze)) {
+      loses_a_move(campaign, fleet, loads, id, freeze, now)
+    }
   }
 
   claim every holdup in result {
@@ -123,7 +127,7 @@ fn Holdups.find_suspects(
       continue
     }
 
-    freeze = @ongoing_freeze(id, view.home, now) else losses.get(id) else continue
+    freeze = @ongoing_freeze(id, view.home, now) else losses[id] else continue
     suspects.push(Holdup { customer: id, server: view.home, freeze })
   }
 

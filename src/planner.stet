@@ -6,7 +6,7 @@
 // servers check every order.
 import ./calendar { Minute, week }
 import ./campaign { Campaign, CustomerId, ServerId, VersionId }
-import ./fleet { Fleet }
+import ./fleet { Fleet, Loads }
 import ./protocol { Move }
 
 pub data Trip { customer: CustomerId, to: ServerId, start: Minute }
@@ -111,10 +111,11 @@ pub fn drained_without_freezes(
 }
 
 fn Draft.new(campaign: Campaign, fleet: Fleet, now: Minute) -> Draft {
-  var slots = find_slots(campaign, fleet)
+  loads = fleet.loads(campaign)
+  var slots = find_slots(campaign, fleet, loads)
   by_server = find_groups(campaign, fleet, now)
   var ranked_groups = ranked(take by_server.items)
-  var trips = book_whole_server(campaign, fleet, edit slots, edit ranked_groups)
+  var trips = book_whole_server(campaign, fleet, loads, edit slots, edit ranked_groups)
   trips.append(book_upgrades(campaign, edit slots, edit ranked_groups))
   Draft { slots, ranked_groups, trips }
 }
@@ -125,8 +126,7 @@ fn ranked(take groups: List<Group>) -> List<Group> {
   groups
 }
 
-fn find_slots(campaign: Campaign, fleet: Fleet) -> Slots {
-  loads = fleet.loads(campaign)
+fn find_slots(campaign: Campaign, fleet: Fleet, loads: Loads) -> Slots {
   var slots = Slots.new()
   for id: ServerId, machine in campaign.servers {
     view = fleet.servers[id]
@@ -192,10 +192,10 @@ fn find_groups(campaign: Campaign, fleet: Fleet, now: Minute) -> SideTable<Serve
 fn book_whole_server(
   campaign: Campaign,
   fleet: Fleet,
+  loads: Loads,
   edit slots: Slots,
   edit groups: List<Group>,
 ) -> List<Trip> {
-  loads = fleet.loads(campaign)
   moves = fleet.customers.items.filter_map(view => view.move)
   for edit group in groups {
     from = group.server
@@ -205,7 +205,7 @@ fn book_whole_server(
     }
 
     // A customer that's on its way to some other server may yet come back, so it needs room too.
-    // Nobody can be going back, since a server that it has left has no newer version than its own.
+    // Former homes don't matter here, since none can have the next stop without a reinstall.
     leaving = moves.filter(move => move.from == from)
     versions = only(campaign.next_stop(version))
     to = cheapest_server(campaign, server => {
