@@ -1,8 +1,18 @@
-// Campaigns that the tests of several modules share.
+// Campaigns that the tests of several modules share. Each starts on Monday, March 1, 2027, and a
+// day is written as its month and date, as in "03-20".
 import json
+import time
+import ./calendar { Minute, day }
 import ./campaign { Amount, Campaign, CustomerId, ServerId, VersionId }
-import ./campaign_file { CampaignFile, CustomerEntry, FreezeEntry, ServerEntry, VersionEntry }
-import ./worlds { date }
+import ./campaign_file {
+  CampaignFile, CustomerEntry, FreezeEntry, ServerEntry, VersionEntry, midnight_before,
+}
+
+fn date(text: Str) -> time.Date {
+  time.Date.parse("2027-{text}") else panic("{text} isn't a day")
+}
+
+pub fn end_of(last_day: Str) -> Minute { midnight_before(date(last_day)) + day }
 
 pub const small_json: [u8] = embed "../examples/small.json"
 
@@ -57,8 +67,8 @@ pub fn customer_id(campaign: Campaign, name: Str) -> CustomerId {
 // Each customer fills a server, and they can all only move in one short window a week.
 pub fn crowded_json(customer_count: Size) -> Text {
   json.encode(CampaignFile {
-    first_day: date(0),
-    last_day: date(30),
+    first_day: date("03-01"),
+    last_day: date("03-31"),
     versions: [VersionEntry { name: "1" }, VersionEntry { name: "2" }],
     servers: List.filled_by(customer_count, n => {
       ServerEntry { name: "s{n}", capacity: 100, version: "1" }
@@ -90,21 +100,28 @@ pub fn school(size: Amount, server: Str) -> CustomerEntry {
   client("School", size, server, "daily 14:00-15:00")
 }
 
-// The days are counted from March 1, and the freeze includes both.
-pub fn frozen(customer: CustomerEntry, first: Int, last: Int) -> CustomerEntry {
-  CustomerEntry { ..customer, freezes: [FreezeEntry { from: date(first), to: date(last) }] }
+// The customer takes an hour to move, and half an hour to retreat.
+pub fn slow(customer: CustomerEntry) -> CustomerEntry {
+  CustomerEntry { ..customer, move_minutes: 60, retreat_minutes: 30 }
+}
+
+// Adds a freeze, which includes both days.
+pub fn frozen(customer: CustomerEntry, first: Str, last: Str) -> CustomerEntry {
+  freeze = FreezeEntry { from: date(first), to: date(last) }
+  CustomerEntry { ..customer, freezes: customer.freezes + [freeze] }
 }
 
 // A required version is marked with a star. Each server is a capacity and a version, and they're
 // named a, b, c and so on.
-pub fn fortnight(
+pub fn file_with(
   versions: [Str],
   servers: [(Amount, Str)],
   customers: [CustomerEntry],
+  last_day: Str = "03-14",
 ) -> CampaignFile {
   CampaignFile {
-    first_day: date(0),
-    last_day: date(13),
+    first_day: date("03-01"),
+    last_day: date(last_day),
     versions: versions.map(name => {
       VersionEntry { name: name.trim_suffix("*"), required: name.ends_with("*") }
     }),

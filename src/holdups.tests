@@ -2,7 +2,7 @@ import ./calendar { day, hour }
 import ./campaign { Amount, Campaign }
 import ./campaign_file { CustomerEntry }
 import ./faults { Faults }
-import ./fixtures { bank, client, customer_id, fortnight, frozen, lone, server_id, small }
+import ./fixtures { bank, client, customer_id, file_with, frozen, lone, server_id, small }
 import ./narration { duration, freeze_dates }
 import ./simulation { run }
 
@@ -227,9 +227,9 @@ test "nor is its neighbor, for a machine on the last version that wouldn't be dr
 }
 
 test "room on a server that the customer has left doesn't count" {
-  tax = frozen(client("Tax", 10, "a", "daily 01:00-03:00"), 0, 9)
+  tax = frozen(client("Tax", 10, "a", "daily 01:00-03:00"), "03-01", "03-10")
   mill = client("Mill", 85, "b", "daily 01:00-03:00")
-  campaign = fortnight(["1", "2"], [(100, "1"), (100, "1")], [tax, mill]).to_campaign()
+  campaign = file_with(["1", "2"], [(100, "1"), (100, "1")], [tax, mill]).to_campaign()
   has_left = each(false, true)
   var fleet = Fleet(campaign), holdups = Holdups(campaign.start)
   if has_left {
@@ -240,34 +240,34 @@ test "room on a server that the customer has left doesn't count" {
 }
 
 // Bank can leave on Sunday the 7th, if it fits on c. Tax could only be drained, to b.
-fn beside_one_move(bank_size: Amount, last_frozen_day: Int) -> Campaign {
-  fortnight(
+fn beside_one_move(bank_size: Amount, last_frozen_day: Str) -> Campaign {
+  file_with(
     ["1", "2"],
     [(100, "1"), (100, "1"), (9, "2")],
     [
       CustomerEntry { ..bank(bank_size, "a"), windows: ["Sun 10:00-12:00"] },
-      frozen(client("Tax", 10, "a", "daily 01:00-03:00"), 0, last_frozen_day),
+      frozen(client("Tax", 10, "a", "daily 01:00-03:00"), "03-01", last_frozen_day),
       client("Mill", 90, "b", "daily 01:00-03:00"),
     ],
   ).to_campaign()
 }
 
 test "beside a one_move customer, a drain counts from when that one could have gone" {
-  expect blamed(beside_one_move(9, 7)) == ["2027-03-01 to 2027-03-08: 8d"]
-  expect blamed(beside_one_move(9, 6)).is_empty()
-  expect blamed(beside_one_move(10, 7)).is_empty()
+  expect blamed(beside_one_move(9, "03-08")) == ["2027-03-01 to 2027-03-08: 8d"]
+  expect blamed(beside_one_move(9, "03-07")).is_empty()
+  expect blamed(beside_one_move(10, "03-08")).is_empty()
 }
 
 // Tax could only be drained, to b. That needs both Bank and Fund to get onto c.
 test "it doesn't count if a one_move customer's only room is due to go to another" {
   room: Amount = each(7, 8)
-  campaign = fortnight(
+  campaign = file_with(
     ["1", "2"],
     [(100, "1"), (100, "1"), (room, "2")],
     [
       bank(4, "a"),
       CustomerEntry { ..bank(4, "a"), name: "Fund" },
-      frozen(client("Tax", 10, "a", "daily 01:00-03:00"), 0, 7),
+      frozen(client("Tax", 10, "a", "daily 01:00-03:00"), "03-01", "03-08"),
       client("Mill", 90, "b", "daily 01:00-03:00"),
     ],
   ).to_campaign()

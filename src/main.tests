@@ -1,9 +1,9 @@
 // These tests run the real main on a simulated machine.
 import server/scenarios { CommandResult, run_command, write_file }
 import ./campaign { Amount }
-import ./campaign_file { CampaignFile, CustomerEntry, FreezeEntry, ServerEntry }
+import ./campaign_file { CampaignFile, CustomerEntry, ServerEntry }
 import ./fixtures {
-  bank, client, crowded_json, deadline_json, fortnight, frozen, lone_json_with, school, small_json,
+  bank, client, crowded_json, deadline_json, file_with, frozen, lone_json_with, school, small_json,
   small_json_with, three_freezes_json, with_changes,
 }
 import ./rehearsal { Question }
@@ -537,7 +537,7 @@ fn expect_output(file: CampaignFile, command: Str, lines: Str, exit_code: u8 = 0
 test "another customer makes room for one with one_move, on its server" with scenarios {
   customers = [bank(30, "a"), CustomerEntry { ..school(60, "b"), one_move: false }]
   expect_output(
-    fortnight(["1", "2"], [(100, "1"), (100, "1")], customers),
+    file_with(["1", "2"], [(100, "1"), (100, "1")], customers),
     "run -",
     """
       Mon 2027-03-01 14:00  School leaves b (1) for a (1), with 1h of its window left
@@ -573,7 +573,7 @@ test "a one_move customer that starts on the last version stays, and another is 
   mill = CustomerEntry { ..client("Mill", 80, "a", "Sat 08:00-16:00"), one_move: true }
   servers: List<(Amount, Str)> = [(100, "2"), (100, "3"), (100, "3")]
   expect_output(
-    fortnight(["1", "2*", "3"], servers, [mill, bank(30, "b"), school(40, "c")]),
+    file_with(["1", "2*", "3"], servers, [mill, bank(30, "b"), school(40, "c")]),
     "run -",
     """
       Mon 2027-03-01 14:00  School leaves c (3) for b (3), with 1h of its window left
@@ -602,7 +602,7 @@ test "a one_move customer that starts on the last version stays, and another is 
 
 // Only a stop on 1.1 for Bank would free a server.
 fn deadlock() -> CampaignFile {
-  fortnight(["1", "1.1", "2"], [(100, "1"), (100, "1.1")], [bank(30, "a"), school(60, "b")])
+  file_with(["1", "1.1", "2"], [(100, "1"), (100, "1.1")], [bank(30, "a"), school(60, "b")])
 }
 
 test "a one_move customer waits for room, even if the campaign is left unfinished" with scenarios {
@@ -673,7 +673,7 @@ test "nobody is drained off a server on which a one_move customer has to stay" w
   ]
 
   expect_output(
-    fortnight(["1", "2"], [(100, "1"), (100, "2"), (60, "2")], customers),
+    file_with(["1", "2"], [(100, "1"), (100, "2"), (60, "2")], customers),
     "run -",
     """
       The campaign was unfinished when its time ran out on Sun 2027-03-14 24:00.
@@ -699,7 +699,7 @@ test "nobody is drained off a server on which a one_move customer has to stay" w
 }
 
 test "a move that ends in a retreat isn't its one move" with scenarios {
-  var file = fortnight(["1", "2"], [(100, "1"), (100, "2")], [bank(30, "a")])
+  var file = file_with(["1", "2"], [(100, "1"), (100, "2")], [bank(30, "a")])
   file.faults.failed_move_percent = 50
   expect_output(
     file,
@@ -732,7 +732,7 @@ test "a move that ends in a retreat isn't its one move" with scenarios {
 
 test "a waiver doesn't lift one_move, and advice is planned with it" with scenarios {
   var file = deadlock()
-  file.customers[0].freezes = [FreezeEntry { from: worlds.date(0), to: worlds.date(2) }]
+  file.customers[0] = frozen(file.customers[0], "03-01", "03-03")
   expect_output(
     file,
     "advise - --by 2027-03-04",
@@ -753,7 +753,7 @@ test "a waiver doesn't lift one_move, and advice is planned with it" with scenar
 test "a one_move customer stays behind a required version, and the summary says why"
     with scenarios {
   servers: List<(Amount, Str)> = [(100, "1"), (100, "2"), (100, "3")]
-  file = fortnight(["1", "2*", "3"], servers, [bank(30, "a"), school(60, "a")])
+  file = file_with(["1", "2*", "3"], servers, [bank(30, "a"), school(60, "a")])
   with_tool(() => {
     result = run_command("run -", input: json.encode(file))
     expect result.exit_code == 1 and not result.stdout.contains("Bank leaves")
@@ -793,7 +793,7 @@ const saturday_night = "Sat 22:00-04:00"
 
 test "a customer isn't bounced between two servers that could each be drained" with scenarios {
   servers: List<(Amount, Str)> = [(130, "1"), (170, "1"), (100, "2"), (5, "1")]
-  var file = fortnight(["1", "2", "3"], servers, [
+  customers = [
     client("Mill", 90, "a", "Mon-Fri 19:00-23:00"),
     client("Bank", 15, "b", saturday_night),
     client("Dairy", 10, "b", saturday_night),
@@ -801,10 +801,10 @@ test "a customer isn't bounced between two servers that could each be drained" w
     client("Cafe", 15, "b", "Sat-Sun 08:00-16:00"),
     client("Shop", 15, "b", saturday_night),
     client("Air", 65, "c", saturday_night),
-    frozen(client("Tax", 5, "d", "daily 01:00-03:00"), 0, 60),
-  ])
+    frozen(client("Tax", 5, "d", "daily 01:00-03:00"), "03-01", "04-30"),
+  ]
 
-  file.last_day = worlds.date(305)
+  file = file_with(["1", "2", "3"], servers, customers, last_day: "12-31")
   expect moves_of(file, "Cafe").size <= 3
   expect_finish(file, "Sat 2027-05-01 03:30")
 }
@@ -816,13 +816,13 @@ test "a customer takes idle room, and doesn't lose its window to a reinstall" wi
   }
 
   servers: List<(Amount, Str)> = [(100, "1"), (100, "1"), (100, "2"), (100, "1")]
-  var file = fortnight(["1", "2"], servers, [
+  customers = [
     client("Shop", 50, "a", saturday_night),
     client("Mill", 80, "b", saturday_night),
-    frozen(monday, 1, 60),
-  ])
+    frozen(monday, "03-02", "04-30"),
+  ]
 
-  file.last_day = worlds.date(60)
+  file = file_with(["1", "2"], servers, customers, last_day: "04-30")
   expect moves_of(file, "Bank") == ["Mon 2027-03-01 00:00  Bank leaves b (1) for c (2)"]
   expect simulation.run(file.to_campaign()).tallies().is_empty()
   expect_finish(file, "Sun 2027-03-07 00:30")
@@ -830,24 +830,24 @@ test "a customer takes idle room, and doesn't lose its window to a reinstall" wi
 
 test "a neighbor isn't drained, only to take the one_move customer's room" with scenarios {
   servers: List<(Amount, Str)> = [(60, "1"), (100, "1"), (10, "2"), (20, "1")]
-  var file = fortnight(["1", "2"], servers, [
+  customers = [
     CustomerEntry { ..bank(10, "a"), windows: ["Sun 10:00-12:00"] },
     client("Shop", 40, "a", "Sat 08:00-16:00"),
     client("Cafe", 5, "a", "daily 01:00-03:00"),
     client("Mill", 15, "b", "daily 01:00-03:00"),
-    frozen(client("Tax", 20, "d", "daily 01:00-03:00"), 0, 60),
-  ])
+    frozen(client("Tax", 20, "d", "daily 01:00-03:00"), "03-01", "04-30"),
+  ]
 
-  file.last_day = worlds.date(91)
+  file = file_with(["1", "2"], servers, customers, last_day: "05-31")
   expect moves_of(file, "Bank") == ["Sun 2027-03-07 10:00  Bank leaves a (1) for c (2)"]
   expect_finish(file, "Sat 2027-05-01 03:30")
 }
 
 // Bank can't skip version 2, so it stays on a for good.
 fn beside_bank(other_server: (Amount, Str), others: [CustomerEntry]) -> CampaignFile {
-  tax = frozen(client("Tax", 10, "a", "daily 01:00-03:00"), 0, 19)
-  file = fortnight(["1", "2*", "3"], [(100, "1"), other_server], [bank(10, "a"), tax] + others)
-  CampaignFile { ..file, last_day: worlds.date(30) }
+  tax = frozen(client("Tax", 10, "a", "daily 01:00-03:00"), "03-01", "03-20")
+  customers = [bank(10, "a"), tax] + others
+  file_with(["1", "2*", "3"], [(100, "1"), other_server], customers, last_day: "03-31")
 }
 
 test "a freeze isn't blamed for a move that would only empty a one_move customer's server"

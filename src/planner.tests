@@ -1,6 +1,6 @@
 import ./calendar { day, hour }
 import ./campaign { Amount }
-import ./fixtures { bank, client, customer_id, fortnight, school, server_id, small }
+import ./fixtures { bank, client, customer_id, file_with, school, server_id, small }
 import ./fleet { OpenReinstall, ServerView }
 import ./protocol { Move, Reinstall }
 
@@ -58,7 +58,7 @@ test "a server is drained only if all of its customers can leave" {
 
 test "a server isn't drained while a one_move customer on it has no room on the last version" {
   customers = [bank(10, "a"), school(10, "a"), client("Mill", 70, "b", "Sat 08:00-16:00")]
-  var file = fortnight(["1", "2"], [(80, "1"), (100, "1")], customers)
+  var file = file_with(["1", "2"], [(80, "1"), (100, "1")], customers)
   expect describe(file.to_campaign()).is_empty()
 
   file.customers[0].one_move = false
@@ -67,7 +67,7 @@ test "a server isn't drained while a one_move customer on it has no room on the 
 
 test "if it has room, its neighbor is drained only once it has gone" {
   customers = [bank(10, "a"), school(20, "a"), client("Mill", 70, "b", "Sat 08:00-16:00")]
-  campaign = fortnight(["1", "2"], [(80, "1"), (100, "1"), (10, "2")], customers).to_campaign()
+  campaign = file_with(["1", "2"], [(80, "1"), (100, "1"), (10, "2")], customers).to_campaign()
   expect describe(campaign) == ["Bank to c at 1"]
 
   var fleet = Fleet(campaign)
@@ -91,22 +91,22 @@ test "if it has room, its neighbor is drained only once it has gone" {
 
 test "a one_move customer isn't booked past a required version, or for a stop on it" {
   servers: List<(Amount, Str)> = [(100, "1"), (100, "2"), (100, "3")]
-  file = fortnight(["1", "2*", "3"], servers, [bank(10, "a"), school(10, "a")])
+  file = file_with(["1", "2*", "3"], servers, [bank(10, "a"), school(10, "a")])
   expect describe(file.to_campaign()) == ["School to b at 14"]
 }
 
 test "no room is made for such a customer, since it couldn't use it" {
   customers = [bank(95, "a"), school(10, "b"), client("Shop", 10, "c", "Sun 10:00-12:00")]
   servers: List<(Amount, Str)> = [(100, "1"), (100, "3"), (100, "3")]
-  expect describe(fortnight(["1", "2*", "3"], servers, customers).to_campaign()).is_empty()
-  expect describe(fortnight(["1", "2", "3"], servers, customers).to_campaign())
+  expect describe(file_with(["1", "2*", "3"], servers, customers).to_campaign()).is_empty()
+  expect describe(file_with(["1", "2", "3"], servers, customers).to_campaign())
     == ["School to c at 14"]
 }
 
 test "nobody is booked onto a server that it has left, unless that's to be reinstalled" {
   version = each("1", "2")
   customers = [school(10, "a"), client("Mill", 70, "c", "Sat 08:00-16:00")]
-  campaign = fortnight(["1", "2"], [(70, "2"), (10, version), (70, "1")], customers).to_campaign()
+  campaign = file_with(["1", "2"], [(70, "2"), (10, version), (70, "1")], customers).to_campaign()
   expect describe(campaign).has("School to b at 14")
 
   var fleet = Fleet(campaign)
@@ -118,7 +118,7 @@ test "nobody is booked onto a server that it has left, unless that's to be reins
 // Shop gets c. Mill and Bank get d, which will be ready at 02:00.
 fn beside_idle_room(window: Str, shop_size: Amount = 50) -> Campaign {
   servers: List<(Amount, Str)> = [(100, "1"), (100, "1"), (100, "2"), (100, "1")]
-  fortnight(["1", "2"], servers, [
+  file_with(["1", "2"], servers, [
     client("Shop", shop_size, "a", "Sat 22:00-04:00"),
     client("Mill", 90, "b", "Sat 22:00-04:00"),
     client("Bank", 10, "b", window),
@@ -155,7 +155,7 @@ test "it may take room on the server that's to be emptied next, and then no spar
   window = each("Mon 00:00-02:00", "Mon 00:00-03:00")
   servers: List<(Amount, Str)> = [(100, "1"), (100, "2"), (100, "3"), (100, "1")]
   customers = [client("Bank", 20, "a", window), school(10, "b")]
-  expect describe(fortnight(["1", "2*", "3"], servers, customers).to_campaign())
+  expect describe(file_with(["1", "2*", "3"], servers, customers).to_campaign())
     == if window.ends_with("02:00") {
       ["School to c at 14", "Bank to b at 0"]
     } else {
