@@ -33,22 +33,6 @@ pub fn small(changes: [(Str, Str)] = []) -> Campaign {
   campaign_file.parse(small_json_with(changes)).0
 }
 
-const lone_json: [u8] = embed "../test/lone.json"
-
-// One customer has a server to itself, and there's an empty one on the last version. Each freeze is
-// a first and a last day in March 2027. The Saturdays are the 6th, 13th, 20th and 27th.
-pub fn lone_json_with(freezes: [(Int, Int)], changes: [(Str, Str)] = []) -> List<u8> {
-  entries = freezes.map(((from, to)) => {
-    "\{\"from\": \"2027-03-{from.zero_pad(2)}\", \"to\": \"2027-03-{to.zero_pad(2)}\"}"
-  })
-
-  with_changes(lone_json, changes).replace(`"freezes": []`, "\"freezes\": [{entries.join(", ")}]")
-}
-
-pub fn lone(freezes: [(Int, Int)], changes: [(Str, Str)] = []) -> Campaign {
-  campaign_file.parse(lone_json_with(freezes, changes)).0
-}
-
 pub fn version_id(campaign: Campaign, name: Str) -> VersionId {
   place = campaign.versions.find_where(each => each.name == name) else panic("no such version")
   VersionId.at(campaign.versions, place)
@@ -130,4 +114,18 @@ pub fn file_with(
     }),
     customers,
   }
+}
+
+// The Saturdays in March are the 6th, 13th, 20th and 27th.
+pub fn solo(window: Str = "Sat 22:00-06:00") -> CustomerEntry {
+  slow(client("Solo", 10, "a", window))
+}
+
+// The customer has a to itself, on version 1 of 2. The spare, b, is a capacity and a version.
+pub fn lone(
+  customer: CustomerEntry,
+  spare: (Amount, Str) = (100, "2"),
+  last_day: Str = "03-31",
+) -> CampaignFile {
+  file_with(["1", "2"], [(100, "1"), spare], [customer], last_day)
 }

@@ -1,8 +1,8 @@
 import ./calendar { day, hour }
-import ./campaign { Amount, Campaign }
-import ./campaign_file { CustomerEntry }
+import ./campaign { Amount }
+import ./campaign_file { CampaignFile, CustomerEntry }
 import ./faults { Faults }
-import ./fixtures { bank, client, customer_id, file_with, frozen, lone, server_id, small }
+import ./fixtures { bank, client, customer_id, file_with, frozen, lone, server_id, small, solo }
 import ./narration { duration, freeze_dates }
 import ./simulation { run }
 
@@ -51,130 +51,135 @@ test "a server on the last version that nobody needs isn't tied up" {
   expect holdups_with(changes).is_empty()
 }
 
-fn blamed(campaign: Campaign, faults: Faults = Faults {}) -> List<Text> {
-  run(campaign, faults)
+fn blamed(file: CampaignFile, faults: Faults = Faults {}) -> List<Text> {
+  run(file.to_campaign(), faults)
     .tallies()
     .map((holdup, tally) => "{freeze_dates(holdup.freeze)}: {duration(tally.minutes)}")
 }
 
-// Solo already has the last version, and could be drained to b, which is too small for Big.
-fn in_the_way(freezes: [(Int, Int)], changes: [(Str, Str)] = []) -> Campaign {
-  big = `{"name": "Big", "size": 95, "server": "c", `
-    + `"move_minutes": 1, "retreat_minutes": 1, "windows": ["Sun 12:00-13:00"]},`
-  customers = "\"customers\": [{big}"
-  scene: List<(Str, Str)> = [
-    (`"version": "1"},`, `"version": "2"}, {"name": "c", "capacity": 95, "version": "1"},`),
-    (`"b", "capacity": 100`, `"b", "capacity": 10`),
-    (`"customers": [`, customers),
-  ]
+fn frozen_solo() -> CustomerEntry { frozen(solo(), "03-01", "03-20") }
 
-  lone(freezes, scene + changes)
+// Solo's freeze, blamed from start to end.
+const twenty_days: List<Text> = ["2027-03-01 to 2027-03-20: 20d"]
+
+// A neighbor whose move and retreat take a minute each.
+fn quick(name: Str, size: Amount, server: Str, windows: [Text]) -> CustomerEntry {
+  CustomerEntry { name, size, server, move_minutes: 1, retreat_minutes: 1, windows }
+}
+
+fn big() -> CustomerEntry { quick("Big", 95, "b", ["Sun 12:00-13:00"]) }
+
+// Big is on b, and can only be upgraded by moving to a. Whoever is on a already has the last
+// version, and could be drained to c.
+fn in_the_way(
+  customers: [CustomerEntry],
+  a_holds: Amount = 100,
+  c_holds: Amount = 10,
+) -> CampaignFile {
+  file_with(["1", "2"], [(a_holds, "2"), (95, "1"), (c_holds, "2")], customers, last_day: "03-31")
 }
 
 test "a machine on the last version is tied up if another customer is waiting for it" {
-  delay = run(in_the_way([(1, 20)])).now - run(in_the_way([])).now
+  file = in_the_way([big(), frozen_solo()])
+  delay = run(file.to_campaign()).now - run(in_the_way([big(), solo()]).to_campaign()).now
   expect delay == 14 * day
-  expect blamed(in_the_way([(1, 20)])) == ["2027-03-01 to 2027-03-20: 20d"]
+  expect blamed(file) == twenty_days
 }
 
-test "it isn't if that customer is too large for it, can't move, or has room already" {
-  change = each(
-    (`"a", "capacity": 100`, `"a", "capacity": 94`),
-    (`["Sun 12:00-13:00"]`, "[]"),
-    (`"size": 95`, `"size": 90`),
-  )
-
-  expect blamed(in_the_way([(1, 20)], [change])).is_empty()
+test "a machine on the last version isn't tied up for a customer that can't use it or needn't" {
+  too_large = in_the_way([big(), frozen_solo()], a_holds: 94)
+  has_no_window = in_the_way([CustomerEntry { ..big(), windows: [] }, frozen_solo()])
+  has_room_already = in_the_way([CustomerEntry { ..big(), size: 90 }, frozen_solo()])
+  expect blamed(each(too_large, has_no_window, has_room_already)).is_empty()
 }
 
 test "a freeze isn't blamed for a window that comes after the campaign" {
-  expect blamed(lone([(6, 31)], [("03-31", "03-05")])).is_empty()
-  expect blamed(lone([(1, 31)], [("03-31", "03-05")])).is_empty()
+  expect blamed(lone(frozen(solo(), "03-06", "03-31"), last_day: "03-05")).is_empty()
+  expect blamed(lone(frozen(solo(), "03-01", "03-31"), last_day: "03-05")).is_empty()
 
   // On the last day, the move and its retreat have until midnight.
-  expect blamed(lone([(6, 31)], [("03-31", "03-06"), ("22:00", "22:31")])).is_empty()
-  expect blamed(lone([(6, 31)], [("03-31", "03-06"), ("22:00", "22:30")]))
-    == ["2027-03-06 to 2027-03-31: 6d"]
+  too_late = frozen(solo("Sat 22:31-06:00"), "03-06", "03-31")
+  just_in_time = frozen(solo("Sat 22:30-06:00"), "03-06", "03-31")
+  expect blamed(lone(too_late, last_day: "03-06")).is_empty()
+  expect blamed(lone(just_in_time, last_day: "03-06")) == ["2027-03-06 to 2027-03-31: 6d"]
 }
 
 test "a freeze isn't blamed if the customer can move later in the same window" {
-  expect blamed(lone([(6, 6)])).is_empty()
-  expect blamed(lone([(7, 7)])).is_empty()
-  expect blamed(lone([(6, 6)], [("22:00-06:00", `22:00-24:00", "Sun 00:00-06:00`)])).is_empty()
-  expect blamed(lone([(6, 6)], [("06:00", "01:30")])).is_empty()
+  in_two_parts = CustomerEntry { ..solo(), windows: ["Sat 22:00-24:00", "Sun 00:00-06:00"] }
+  expect blamed(lone(frozen(solo(), "03-06", "03-06"))).is_empty()
+  expect blamed(lone(frozen(solo(), "03-07", "03-07"))).is_empty()
+  expect blamed(lone(frozen(in_two_parts, "03-06", "03-06"))).is_empty()
+  expect blamed(lone(frozen(solo("Sat 22:00-01:30"), "03-06", "03-06"))).is_empty()
 }
 
-test "it is if the rest of the window is too short, or comes after the campaign" {
-  change = each(("06:00", "01:29"), ("03-31", "03-06"))
-  expect blamed(lone([(6, 6)], [change])) == ["2027-03-06 to 2027-03-06: 6d"]
+test "a freeze is blamed if the rest of its window is too short, or comes after the campaign" {
+  too_short = lone(frozen(solo("Sat 22:00-01:29"), "03-06", "03-06"))
+  too_late = lone(frozen(solo(), "03-06", "03-06"), last_day: "03-06")
+  expect blamed(each(too_short, too_late)) == ["2027-03-06 to 2027-03-06: 6d"]
 }
 
 test "two freezes that take a window between them are blamed in turn" {
-  expect blamed(lone([(6, 6), (7, 7)]))
-    == ["2027-03-06 to 2027-03-06: 6d", "2027-03-07 to 2027-03-07: 1d"]
+  customer = frozen(frozen(solo(), "03-06", "03-06"), "03-07", "03-07")
+  expect blamed(lone(customer)) == ["2027-03-06 to 2027-03-06: 6d", "2027-03-07 to 2027-03-07: 1d"]
 }
 
 test "in a long window, a freeze is blamed if it puts the move off by a day" {
-  expect blamed(lone([(1, 1)], [("Sat 22:00-06:00", "daily 00:00-24:00")]))
-    == ["2027-03-01 to 2027-03-01: 1d"]
-  expect blamed(lone([(1, 1)], [("Sat 22:00-06:00", `Mon 00:01-24:00", "Tue 00:00-24:00`)]))
-    .is_empty()
+  a_day_late = frozen(solo("daily 00:00-24:00"), "03-01", "03-01")
+  a_minute_less = CustomerEntry { ..a_day_late, windows: ["Mon 00:01-24:00", "Tue 00:00-24:00"] }
+  expect blamed(lone(a_day_late)) == ["2027-03-01 to 2027-03-01: 1d"]
+  expect blamed(lone(a_minute_less)).is_empty()
 }
 
 test "a freeze isn't blamed if the customer has nowhere to go" {
-  expect blamed(lone([(1, 20)], [(`"b", "capacity": 100`, `"b", "capacity": 5`)])).is_empty()
-  expect blamed(lone([(1, 20)], [(`"b", "capacity": 100`, `"b", "capacity": 9`)])).is_empty()
-  expect blamed(lone([(1, 20)], [(`"b", "capacity": 100`, `"b", "capacity": 10`)]))
-    == ["2027-03-01 to 2027-03-20: 20d"]
+  expect blamed(lone(frozen_solo(), spare: (5, "2"))).is_empty()
+  expect blamed(lone(frozen_solo(), spare: (9, "2"))).is_empty()
+  expect blamed(lone(frozen_solo(), spare: (10, "2"))) == twenty_days
+}
+
+// The customer is on version 1. The only other server has room, but is kept in use on `version`.
+fn beside_used_server(customer: CustomerEntry, versions: [Str], version: Str) -> CampaignFile {
+  customers = [quick("Other", 50, "b", []), customer]
+  file_with(versions, [(100, "1"), (100, version)], customers, last_day: "03-31")
 }
 
 test "room on a server that's in use counts only if the customer may take its version" {
-  neighbor = `{"name": "Other", "size": 50, "server": "b", `
-    + `"move_minutes": 1, "retreat_minutes": 1, "windows": []},`
   version = each("0", "1", "1.5", "2", "3")
-  campaign = lone(
-    [(1, 20)],
-    [
-      (`{"name": "1"}`, `{"name": "0"}, {"name": "1"}, {"name": "1.5"}`),
-      (`{"name": "2"}`, `{"name": "2", "required": true}, {"name": "3"}`),
-      (`"version": "2"`, "\"version\": \"{version}\""),
-      (`"customers": [`, "\"customers\": [{neighbor}"),
-    ],
-  )
-
-  expect blamed(campaign).is_empty() == (version is "0" | "3")
+  file = beside_used_server(frozen_solo(), ["0", "1", "1.5", "2*", "3"], version)
+  expect blamed(file).is_empty() == (version is "0" | "3")
 }
 
 // The spare is reinstalled by 02:00.
 test "a freeze isn't blamed for a window that closes before a spare could be ready" {
-  spare = (`"version": "2"`, `"version": "1"`)
-  expect blamed(lone([(1, 1)], [spare, ("Sat 22:00-06:00", "daily 00:00-03:29")])).is_empty()
-  expect blamed(lone([(1, 1)], [spare, ("Sat 22:00-06:00", "daily 00:00-03:30")]))
-    == ["2027-03-01 to 2027-03-01: 1d"]
+  too_soon = frozen(solo("daily 00:00-03:29"), "03-01", "03-01")
+  just_in_time = frozen(solo("daily 00:00-03:30"), "03-01", "03-01")
+  expect blamed(lone(too_soon, spare: (100, "1"))).is_empty()
+  expect blamed(lone(just_in_time, spare: (100, "1"))) == ["2027-03-01 to 2027-03-01: 1d"]
 }
 
-test "it is for one that opens just as the spare is ready, even after a long reinstall" {
-  spare = (`"version": "2"`, `"version": "1"`)
-  window = ("Sat 22:00-06:00", "daily 02:00-03:30")
-  expect blamed(lone([(1, 1)], [spare, window])) == ["2027-03-01 to 2027-03-01: 1d"]
+test "a freeze is blamed for a window that opens just as a spare is ready, however late that is" {
+  customer = solo("daily 02:00-03:30")
+  expect blamed(lone(frozen(customer, "03-01", "03-01"), spare: (100, "1")))
+    == ["2027-03-01 to 2027-03-01: 1d"]
 
-  slow = (`"versions"`, `"reinstall_minutes": 1560, "versions"`)
-  expect blamed(lone([(2, 2)], [spare, window, slow])) == ["2027-03-02 to 2027-03-02: 1d"]
+  var file = lone(frozen(customer, "03-02", "03-02"), spare: (100, "1"))
+  file.reinstall_minutes = 26 * hour
+  expect blamed(file) == ["2027-03-02 to 2027-03-02: 1d"]
 }
 
 test "a freeze isn't blamed for a window that the customer would spend resting after a retreat" {
-  expect blamed(lone([(7, 7)]), Faults { failed_move_percent: 100 }).is_empty()
+  file = lone(frozen(solo(), "03-07", "03-07"))
+  expect blamed(file, Faults { failed_move_percent: 100 }).is_empty()
 }
 
 // The controller crashes within two hours, and stays down for more than the month that's left.
 test "a holdup ends with its freeze or the campaign, even while the controller is down" {
   faults = Faults { hours_between_crashes: 1, max_downtime_minutes: 1_000_000_000 }
-  expect blamed(lone([(1, 20)]), faults) == ["2027-03-01 to 2027-03-20: 20d"]
-  expect blamed(lone([(1, 20)], [("03-31", "03-10")]), faults) == ["2027-03-01 to 2027-03-20: 10d"]
+  expect blamed(lone(frozen_solo()), faults) == twenty_days
+  expect blamed(lone(frozen_solo(), last_day: "03-10"), faults) == ["2027-03-01 to 2027-03-20: 10d"]
 }
 
 test "a controller that comes back after a freeze doesn't count the days since it ended" {
-  campaign = lone([(1, 20)])
+  campaign = lone(frozen_solo()).to_campaign()
   var holdups = Holdups(campaign.start)
   for days in [0, 25] {
     _ = holdups.update(campaign, Fleet(campaign), [], campaign.start + days * day)
@@ -183,47 +188,31 @@ test "a controller that comes back after a freeze doesn't count the days since i
   expect holdups.tallies.values() == [Tally { minutes: 20 * day, lowest_load: 10 }]
 }
 
-const one_move = (`"Solo",`, `"Solo", "one_move": true,`)
+fn frozen_one_move() -> CustomerEntry { CustomerEntry { ..frozen_solo(), one_move: true } }
 
 test "a one_move customer is blamed for a freeze that puts off its one move" {
-  expect blamed(lone([(1, 20)], [one_move])) == ["2027-03-01 to 2027-03-20: 20d"]
+  expect blamed(lone(frozen_one_move())) == twenty_days
 }
 
-test "it isn't on the last version, or behind a required one, where it would stay anyway" {
-  expect blamed(in_the_way([(1, 20)], [one_move])).is_empty()
+test "a one_move customer isn't blamed on the last version, or behind a required one" {
+  expect blamed(in_the_way([big(), frozen_one_move()])).is_empty()
 
-  required = (`{"name": "2"}`, `{"name": "2", "required": true}, {"name": "3"}`)
-  expect not blamed(lone([(1, 20)], [required])).is_empty()
-  expect blamed(lone([(1, 20)], [required, one_move])).is_empty()
+  versions: List<Str> = ["1", "2*", "3"]
+  servers: List<(Amount, Str)> = [(100, "1"), (100, "2")]
+  expect not blamed(file_with(versions, servers, [frozen_solo()], last_day: "03-31")).is_empty()
+  expect blamed(file_with(versions, servers, [frozen_one_move()], last_day: "03-31")).is_empty()
 }
 
-test "room on a server that's in use counts for it only on the last version" {
-  neighbor = `{"name": "Other", "size": 50, "server": "b", `
-    + `"move_minutes": 1, "retreat_minutes": 1, "windows": []},`
+test "room on a server that's in use counts for a one_move customer only on the last version" {
   version = each("1", "1.5", "2")
-  campaign = lone(
-    [(1, 20)],
-    [
-      one_move,
-      (`{"name": "1"}`, `{"name": "1"}, {"name": "1.5"}`),
-      (`"version": "2"`, "\"version\": \"{version}\""),
-      (`"customers": [`, "\"customers\": [{neighbor}"),
-    ],
-  )
-
-  expect blamed(campaign).is_empty() == (version != "2")
+  file = beside_used_server(frozen_one_move(), ["1", "1.5", "2"], version)
+  expect blamed(file).is_empty() == (version != "2")
 }
 
-test "nor is its neighbor, for a machine on the last version that wouldn't be drained" {
-  is_one_move = each(true, false)
-  neighbor = "\{\"name\": \"Other\", \"size\": 6, \"server\": \"a\", \"one_move\": {is_one_move}, "
-    + `"move_minutes": 1, "retreat_minutes": 1, "windows": ["daily 01:00-02:00"]},`
-  changes: List<(Str, Str)> = [
-    (`"b", "capacity": 10`, `"b", "capacity": 16`),
-    (`"customers": [`, "\"customers\": [{neighbor}"),
-  ]
-
-  expect blamed(in_the_way([(1, 20)], changes)).is_empty() == is_one_move
+test "nobody is blamed for a machine on the last version that a one_move neighbor stays on" {
+  one_move = each(true, false)
+  neighbor = CustomerEntry { ..quick("Other", 6, "a", ["daily 01:00-02:00"]), one_move }
+  expect blamed(in_the_way([neighbor, big(), frozen_solo()], c_holds: 16)).is_empty() == one_move
 }
 
 test "room on a server that the customer has left doesn't count" {
@@ -240,7 +229,7 @@ test "room on a server that the customer has left doesn't count" {
 }
 
 // Bank can leave on Sunday the 7th, if it fits on c. Tax could only be drained, to b.
-fn beside_one_move(bank_size: Amount, last_frozen_day: Str) -> Campaign {
+fn beside_one_move(bank_size: Amount, last_frozen_day: Str) -> CampaignFile {
   file_with(
     ["1", "2"],
     [(100, "1"), (100, "1"), (9, "2")],
@@ -249,7 +238,7 @@ fn beside_one_move(bank_size: Amount, last_frozen_day: Str) -> Campaign {
       frozen(client("Tax", 10, "a", "daily 01:00-03:00"), "03-01", last_frozen_day),
       client("Mill", 90, "b", "daily 01:00-03:00"),
     ],
-  ).to_campaign()
+  )
 }
 
 test "beside a one_move customer, a drain counts from when that one could have gone" {
@@ -259,9 +248,9 @@ test "beside a one_move customer, a drain counts from when that one could have g
 }
 
 // Tax could only be drained, to b. That needs both Bank and Fund to get onto c.
-test "it doesn't count if a one_move customer's only room is due to go to another" {
+test "a drain doesn't count if a one_move neighbor's only room is due to go to another" {
   room: Amount = each(7, 8)
-  campaign = file_with(
+  file = file_with(
     ["1", "2"],
     [(100, "1"), (100, "1"), (room, "2")],
     [
@@ -270,7 +259,7 @@ test "it doesn't count if a one_move customer's only room is due to go to anothe
       frozen(client("Tax", 10, "a", "daily 01:00-03:00"), "03-01", "03-08"),
       client("Mill", 90, "b", "daily 01:00-03:00"),
     ],
-  ).to_campaign()
+  )
 
-  expect blamed(campaign).is_empty() == (room == 7)
+  expect blamed(file).is_empty() == (room == 7)
 }

@@ -3,8 +3,8 @@ import server/scenarios { CommandResult, run_command, write_file }
 import ./campaign { Amount }
 import ./campaign_file { CampaignFile, CustomerEntry, ServerEntry }
 import ./fixtures {
-  bank, client, crowded_json, deadline_json, file_with, frozen, lone_json_with, school, small_json,
-  small_json_with, three_freezes_json, with_changes,
+  bank, client, crowded_json, deadline_json, file_with, frozen, lone, school, slow, small_json,
+  small_json_with, solo, three_freezes_json, with_changes,
 }
 import ./rehearsal { Question }
 import ./report { expect_one_story }
@@ -214,18 +214,10 @@ test "the count of spares is from 0 to 1,000, and they need a server to copy" wi
 
 test "a waiver and a spare get a stalled campaign done" with scenarios {
   with_tool(() => {
-    write_file(
-      "c.json",
-      lone_json_with(
-        [(1, 20)],
-        [
-          (`"b", "capacity": 100`, `"spare-1", "capacity": 20`),
-          (`"Solo", "size": 10`, `"Tax Office", "size": 60`),
-          ("Sat 22:00-06:00", "Tue 01:00-03:00"),
-        ],
-      ),
-    )
-
+    tax_office = frozen(slow(client("Tax Office", 60, "a", "Tue 01:00-03:00")), "03-01", "03-20")
+    var file = lone(tax_office, spare: (20, "2"))
+    file.servers[1].name = "spare-1"
+    write_file("c.json", json.encode(file))
     expect run_command("run c.json --waive 'Tax Office' --spares 1") == CommandResult {
       stdout: """
         Tue 2027-03-02 01:00  Tax Office leaves a (1) for spare-2 (2), with 2h of its window left
@@ -259,11 +251,11 @@ fn expect_advice(file: [u8], options: Str, lines: Str, exit_code: u8 = 0) {
   })
 }
 
-const nightly = ("Sat 22:00-06:00", "daily 21:00-23:00")
+const nightly = "daily 21:00-23:00"
 
 test "a campaign is in time if it finishes at the midnight that ends the date" with scenarios {
   expect_advice(
-    lone_json_with([(1, 4)], [nightly]),
+    json.encode(lone(frozen(solo(nightly), "03-01", "03-04"))),
     "--by 2027-03-05",
     """
       Deadline: 2027-03-05
@@ -274,7 +266,7 @@ test "a campaign is in time if it finishes at the midnight that ends the date" w
 
 test "the deadline is the last day by default" with scenarios {
   expect_advice(
-    lone_json_with([(1, 30)], [nightly]),
+    json.encode(lone(frozen(solo(nightly), "03-01", "03-30"))),
     "",
     """
       Deadline: 2027-03-31
@@ -414,17 +406,14 @@ test "a list of waivers leaves out one that isn't needed" with scenarios {
 }
 
 test "advise exits with 1 if nothing helps, as when a window is too short" with scenarios {
-  file = lone_json_with(
-    [(1, 10)],
-    [
-      (`"Solo", "size": 10`, `"Mill", "size": 50`),
-      (`"move_minutes": 60, "retreat_minutes": 30`, `"move_minutes": 120, "retreat_minutes": 60`),
-      ("Sat 22:00-06:00", "Sat 08:00-10:00"),
-    ],
-  )
+  mill = CustomerEntry {
+    ..client("Mill", 50, "a", "Sat 08:00-10:00"),
+    move_minutes: 120,
+    retreat_minutes: 60,
+  }
 
   expect_advice(
-    file,
+    json.encode(lone(frozen(mill, "03-01", "03-10"))),
     "",
     """
       Deadline: 2027-03-31

@@ -1,5 +1,5 @@
 import ./campaign { CustomerId }
-import ./fixtures { customer_id, lone, small }
+import ./fixtures { customer_id, lone, small, solo }
 
 fn versions_visited(simulation: Simulation, name: Str) -> List<Text> {
   customer = customer_id(simulation.campaign, name)
@@ -26,10 +26,9 @@ test "a window that fits exactly is used, and one that's a minute short isn't" {
 }
 
 // The spare is reinstalled by 02:00, and the move and its retreat take until 03:30.
-test "so is one that's already open when a spare is ready" {
+test "a window that's already open when a spare is ready is used" {
   window = each("Mon 02:00-03:30", "Mon 01:00-03:30")
-  spare = (`"version": "2"`, `"version": "1"`)
-  campaign = lone([], [spare, ("Sat 22:00-06:00", window), ("03-31", "03-07")])
+  campaign = lone(solo(window), spare: (100, "1"), last_day: "03-07").to_campaign()
   expect versions_visited(run(campaign), "Solo") == ["2"]
 }
 
