@@ -264,7 +264,11 @@ test "just the freezes that tie up machines are named, for the right time" (worl
   compare_with_model(world, Faults {}, 1)
 }
 
-test "they still are, whatever goes wrong" (world: World, weather: Weather, seed: Int) {
+test "under any faults, just the freezes that tie up machines are named, for the right time" (
+  world: World,
+  weather: Weather,
+  seed: Int,
+) {
   set_time_limit(120s)
   compare_with_model(world, weather.faults(), seed)
 }
@@ -406,7 +410,7 @@ test "on any version, a customer is blamed if a freeze takes the window of its d
 
 // The customer could still move on Monday at 00:00, but the neighbor's last window closes then.
 // NOTES.md has this as a rule.
-test "it isn't for a delay within that window, even one that leaves the neighbor behind" {
+test "a freeze isn't blamed for a delay within a window, even one that leaves a neighbor behind" {
   tenant = Tenant {
     size: 1,
     server: 0,

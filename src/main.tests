@@ -19,6 +19,17 @@ fn with_tool(scene: fn()) {
   })
 }
 
+// Runs the command with the file as its standard input.
+fn expect_output(file: [u8], command: Str, lines: Str, exit_code: u8 = 0) {
+  with_tool(() => {
+    expect run_command(command, input: file) == CommandResult { exit_code, stdout: "{lines}\n" }
+  })
+}
+
+fn expect_refusal(command: Str, message: Str) {
+  expect run_command(command) == CommandResult { exit_code: 2, stderr: "pools: {message}\n" }
+}
+
 test "check accepts a good campaign, and says what's wrong with a bad one" with scenarios {
   with_tool(() => {
     expect run_command("check small.json") == CommandResult { stdout: "3 customers on 3 servers\n" }
@@ -76,7 +87,7 @@ test "the timeline, the summary and the exit code tell one story" (
 }
 
 // Drawn campaigns seldom have a move that's still going on when its window closes.
-test "they do when news comes late in a short window that ends the campaign" (seed: u8)
+test "the output tells one story when news comes late in a window that ends the campaign" (seed: u8)
     with scenarios {
   set_time_limit(120s)
   tenant = Tenant {
@@ -145,10 +156,6 @@ test "a damaged file is read or refused, without a panic" (position: u16, new_by
   index = Int(position) % input.size
   if new_byte is some(byte) { input[index] = byte } else { input.truncate(index) }
   _ = campaign_file.parse(input) catch InvalidCampaign(_) {}
-}
-
-fn expect_refusal(command: Str, message: Str) {
-  expect run_command(command) == CommandResult { exit_code: 2, stderr: "pools: {message}\n" }
 }
 
 test "a waiver takes a customer's exact name, and may be repeated" with scenarios {
@@ -244,19 +251,12 @@ test "a waiver and a spare get a stalled campaign done" with scenarios {
   })
 }
 
-fn expect_advice(file: [u8], options: Str, lines: Str, exit_code: u8 = 0) {
-  with_tool(() => {
-    expect run_command("advise - {options}", input: file)
-      == CommandResult { exit_code, stdout: "{lines}\n" }
-  })
-}
-
 const nightly = "daily 21:00-23:00"
 
 test "a campaign is in time if it finishes at the midnight that ends the date" with scenarios {
-  expect_advice(
+  expect_output(
     json.encode(lone(frozen(solo(nightly), "03-01", "03-04"))),
-    "--by 2027-03-05",
+    "advise - --by 2027-03-05",
     """
       Deadline: 2027-03-05
       As it stands: finishes Sat 2027-03-06 00:00; with faults, 20 of 20 runs in time
@@ -264,10 +264,10 @@ test "a campaign is in time if it finishes at the midnight that ends the date" w
   )
 }
 
-test "the deadline is the last day by default" with scenarios {
-  expect_advice(
+test "advice's deadline is the campaign's last day by default" with scenarios {
+  expect_output(
     json.encode(lone(frozen(solo(nightly), "03-01", "03-30"))),
-    "",
+    "advise -",
     """
       Deadline: 2027-03-31
       As it stands: finishes Wed 2027-03-31 24:00; with faults, 20 of 20 runs in time
@@ -276,9 +276,9 @@ test "the deadline is the last day by default" with scenarios {
 }
 
 test "a campaign with nothing to do is in time on its first day" with scenarios {
-  expect_advice(
+  expect_output(
     no_servers,
-    "--by 2027-03-01",
+    "advise - --by 2027-03-01",
     """
       Deadline: 2027-03-01
       As it stands: finishes Mon 2027-03-01 00:00; with faults, 20 of 20 runs in time
@@ -286,11 +286,12 @@ test "a campaign with nothing to do is in time on its first day" with scenarios 
   )
 }
 
-test "the campaign stands with its waivers, and faults change only the count" with scenarios {
+test "advice starts from the waivers given, and faults change only its count of runs"
+    with scenarios {
   dead_network = (`"servers"`, `"faults": {"lost_message_percent": 100}, "servers"`)
-  expect_advice(
+  expect_output(
     small_json_with([dead_network]),
-    "--by 2027-03-07 --waive 'Tax Office'",
+    "advise - --by 2027-03-07 --waive 'Tax Office'",
     """
       Deadline: 2027-03-07
       As it stands: finishes Sun 2027-03-07 04:00; with faults, 0 of 20 runs in time
@@ -331,7 +332,7 @@ fn spares_advice(customer_count: Size, options: Str) -> (Text, Int) {
   (result.stdout.lines().last() else "", result.exit_code)
 }
 
-test "the fewest spares are advised, up to 10 more than it has" with scenarios {
+test "the fewest spares are advised, up to 10 more than the campaign has" with scenarios {
   with_tool(() => {
     in_time = "with faults, 20 of 20 runs in time"
     first_week = "finishes Tue 2027-03-02 04:00; {in_time}"
@@ -346,9 +347,9 @@ test "the fewest spares are advised, up to 10 more than it has" with scenarios {
 }
 
 test "a waiver's line has each move that the freeze would have forbidden" with scenarios {
-  expect_advice(
+  expect_output(
     small_json,
-    "--by 2027-03-14",
+    "advise - --by 2027-03-14",
     """
       Deadline: 2027-03-14
       As it stands: finishes Tue 2027-03-16 04:00; with faults, 0 of 20 runs in time
@@ -360,9 +361,9 @@ test "a waiver's line has each move that the freeze would have forbidden" with s
 }
 
 test "of the waivers that are enough alone, the one that finishes first is advised" with scenarios {
-  expect_advice(
+  expect_output(
     deadline_json,
-    "--by 2027-03-11",
+    "advise - --by 2027-03-11",
     """
       Deadline: 2027-03-11
       As it stands: finishes Sat 2027-03-13 12:00; with faults, 0 of 20 runs in time
@@ -373,12 +374,13 @@ test "of the waivers that are enough alone, the one that finishes first is advis
   )
 }
 
-test "a tie goes to the first in the file" with scenarios {
+test "of two waivers that finish at the same time, the first in the file is advised"
+    with scenarios {
   same_length =
     (`"move_minutes": 30, "retreat_minutes": 15`, `"move_minutes": 60, "retreat_minutes": 30`)
-  expect_advice(
+  expect_output(
     with_changes(deadline_json, [same_length]),
-    "--by 2027-03-11",
+    "advise - --by 2027-03-11",
     """
       Deadline: 2027-03-11
       As it stands: finishes Sat 2027-03-13 12:00; with faults, 0 of 20 runs in time
@@ -391,9 +393,9 @@ test "a tie goes to the first in the file" with scenarios {
 
 // Payroll's move ends as its freeze begins, so only its retreat overlaps it.
 test "a list of waivers leaves out one that isn't needed" with scenarios {
-  expect_advice(
+  expect_output(
     three_freezes_json,
-    "--by 2027-03-07",
+    "advise - --by 2027-03-07",
     """
       Deadline: 2027-03-07
       As it stands: unfinished; with faults, 0 of 20 runs in time
@@ -412,9 +414,9 @@ test "advise exits with 1 if nothing helps, as when a window is too short" with 
     retreat_minutes: 60,
   }
 
-  expect_advice(
+  expect_output(
     json.encode(lone(frozen(mill, "03-01", "03-10"))),
-    "",
+    "advise -",
     """
       Deadline: 2027-03-31
       As it stands: unfinished; with faults, 0 of 20 runs in time
@@ -427,9 +429,9 @@ test "advise exits with 1 if nothing helps, as when a window is too short" with 
 
 test "a customer that refused isn't asked again" with scenarios {
   faults = (`"servers"`, `"faults": {"failed_move_percent": 20}, "servers"`)
-  expect_advice(
+  expect_output(
     with_changes(deadline_json, [faults]),
-    "--by 2027-03-11 --refused School",
+    "advise - --by 2027-03-11 --refused School",
     """
       Deadline: 2027-03-11
       As it stands: finishes Sat 2027-03-13 12:00; with faults, 0 of 20 runs in time
@@ -441,9 +443,9 @@ test "a customer that refused isn't asked again" with scenarios {
 }
 
 test "spares are still offered when everyone has refused, even twice" with scenarios {
-  expect_advice(
+  expect_output(
     deadline_json,
-    "--by 2027-03-11 --refused School --refused Bank --refused School",
+    "advise - --by 2027-03-11 --refused School --refused Bank --refused School",
     """
       Deadline: 2027-03-11
       As it stands: finishes Sat 2027-03-13 12:00; with faults, 0 of 20 runs in time
@@ -488,7 +490,7 @@ test "advice on any campaign holds up when it's tried" (
 fn server_on(version: Small) -> Hardware { Hardware { version, extra_room: 10 } }
 
 // Freezes seldom decide whether a drawn campaign is in time, so here everyone starts with one.
-test "it does when freezes are all that's in the way" (
+test "advice holds up when freezes are all that's in the way" (
   tenants: [(Tenant, DayCount); 4],
   is_required: [Bool; 4],
   days: Weekday,
@@ -516,17 +518,10 @@ test "it does when freezes are all that's in the way" (
   })
 }
 
-fn expect_output(file: CampaignFile, command: Str, lines: Str, exit_code: u8 = 0) {
-  with_tool(() => {
-    expect run_command(command, input: json.encode(file))
-      == CommandResult { exit_code, stdout: "{lines}\n" }
-  })
-}
-
 test "another customer makes room for one with one_move, on its server" with scenarios {
   customers = [bank(30, "a"), CustomerEntry { ..school(60, "b"), one_move: false }]
   expect_output(
-    file_with(["1", "2"], [(100, "1"), (100, "1")], customers),
+    json.encode(file_with(["1", "2"], [(100, "1"), (100, "1")], customers)),
     "run -",
     """
       Mon 2027-03-01 14:00  School leaves b (1) for a (1), with 1h of its window left
@@ -562,7 +557,7 @@ test "a one_move customer that starts on the last version stays, and another is 
   mill = CustomerEntry { ..client("Mill", 80, "a", "Sat 08:00-16:00"), one_move: true }
   servers: List<(Amount, Str)> = [(100, "2"), (100, "3"), (100, "3")]
   expect_output(
-    file_with(["1", "2*", "3"], servers, [mill, bank(30, "b"), school(40, "c")]),
+    json.encode(file_with(["1", "2*", "3"], servers, [mill, bank(30, "b"), school(40, "c")])),
     "run -",
     """
       Mon 2027-03-01 14:00  School leaves c (3) for b (3), with 1h of its window left
@@ -596,7 +591,7 @@ fn deadlock() -> CampaignFile {
 
 test "a one_move customer waits for room, even if the campaign is left unfinished" with scenarios {
   expect_output(
-    deadlock(),
+    json.encode(deadlock()),
     "run -",
     """
       The campaign was unfinished when its time ran out on Sun 2027-03-14 24:00.
@@ -622,9 +617,9 @@ test "a one_move customer waits for room, even if the campaign is left unfinishe
   )
 }
 
-test "a spare gives it that room" with scenarios {
+test "a spare gives a one_move customer the room that it waits for" with scenarios {
   expect_output(
-    deadlock(),
+    json.encode(deadlock()),
     "run - --spares 1",
     """
       Mon 2027-03-01 01:00  Bank leaves a (1) for spare-1 (2), with 2h of its window left
@@ -662,7 +657,7 @@ test "nobody is drained off a server on which a one_move customer has to stay" w
   ]
 
   expect_output(
-    file_with(["1", "2"], [(100, "1"), (100, "2"), (60, "2")], customers),
+    json.encode(file_with(["1", "2"], [(100, "1"), (100, "2"), (60, "2")], customers)),
     "run -",
     """
       The campaign was unfinished when its time ran out on Sun 2027-03-14 24:00.
@@ -687,11 +682,11 @@ test "nobody is drained off a server on which a one_move customer has to stay" w
   )
 }
 
-test "a move that ends in a retreat isn't its one move" with scenarios {
+test "a move that ends in a retreat doesn't use up a customer's one move" with scenarios {
   var file = file_with(["1", "2"], [(100, "1"), (100, "2")], [bank(30, "a")])
   file.faults.failed_move_percent = 50
   expect_output(
-    file,
+    json.encode(file),
     "run - --seed 6",
     """
       Mon 2027-03-01 01:00  Bank leaves a (1) for b (2), with 2h of its window left
@@ -723,7 +718,7 @@ test "a waiver doesn't lift one_move, and advice is planned with it" with scenar
   var file = deadlock()
   file.customers[0] = frozen(file.customers[0], "03-01", "03-03")
   expect_output(
-    file,
+    json.encode(file),
     "advise - --by 2027-03-04",
     """
       Deadline: 2027-03-04
@@ -763,7 +758,7 @@ test "a one_move that's neither true nor false is bad input" with scenarios {
 
 fn expect_finish(file: CampaignFile, when: Str) {
   outlook = "As it stands: finishes {when}; with faults, 20 of 20 runs in time"
-  expect_output(file, "advise -", "Deadline: {file.last_day}\n{outlook}")
+  expect_output(json.encode(file), "advise -", "Deadline: {file.last_day}\n{outlook}")
 }
 
 // Returns the moves that `run` prints for the customer, each without what's left of its window.
@@ -839,10 +834,10 @@ fn beside_bank(other_server: (Amount, Str), others: [CustomerEntry]) -> Campaign
   file_with(["1", "2*", "3"], [(100, "1"), other_server], customers, last_day: "03-31")
 }
 
-test "a freeze isn't blamed for a move that would only empty a one_move customer's server"
+test "a freeze isn't blamed for a drain off a server that a one_move customer stays on"
     with scenarios {
   expect_output(
-    beside_bank((100, "1"), [client("Mill", 85, "b", "daily 01:00-03:00")]),
+    json.encode(beside_bank((100, "1"), [client("Mill", 85, "b", "daily 01:00-03:00")])),
     "run -",
     """
       The campaign was unfinished when its time ran out on Wed 2027-03-31 24:00.
@@ -868,9 +863,10 @@ test "a freeze isn't blamed for a move that would only empty a one_move customer
   )
 }
 
-test "it's still blamed there for an upgrade" with scenarios {
+test "a freeze is blamed for an upgrade off a server that a one_move customer stays on"
+    with scenarios {
   expect_output(
-    beside_bank((10, "2"), []),
+    json.encode(beside_bank((10, "2"), [])),
     "run -",
     """
       Mon 2027-03-01 00:00  a is nearly empty, but Tax is frozen from 2027-03-01 to 2027-03-20

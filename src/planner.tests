@@ -65,7 +65,7 @@ test "a server isn't drained while a one_move customer on it has no room on the 
   expect describe(file.to_campaign()) == ["Bank to b at 1", "School to b at 14"]
 }
 
-test "if it has room, its neighbor is drained only once it has gone" {
+test "the neighbor of a one_move customer with room is drained only once that one has gone" {
   customers = [bank(10, "a"), school(20, "a"), client("Mill", 70, "b", "Sat 08:00-16:00")]
   campaign = file_with(["1", "2"], [(80, "1"), (100, "1"), (10, "2")], customers).to_campaign()
   expect describe(campaign) == ["Bank to c at 1"]
@@ -95,7 +95,7 @@ test "a one_move customer isn't booked past a required version, or for a stop on
   expect describe(file.to_campaign()) == ["School to b at 14"]
 }
 
-test "no room is made for such a customer, since it couldn't use it" {
+test "no room is made for a one_move customer that's behind a required version" {
   customers = [bank(95, "a"), school(10, "b"), client("Shop", 10, "c", "Sun 10:00-12:00")]
   servers: List<(Amount, Str)> = [(100, "1"), (100, "3"), (100, "3")]
   expect describe(file_with(["1", "2*", "3"], servers, customers).to_campaign()).is_empty()
@@ -130,12 +130,12 @@ test "a customer waits for a reinstall only if its move and retreat will still f
   expect describe(beside_idle_room("Mon 00:00-02:44")).last() == "Bank to c at 0"
 }
 
-test "it doesn't take room that another is due to get" {
+test "a customer that can't wait for a reinstall takes no room that another is due to get" {
   expect describe(beside_idle_room("Mon 00:00-02:00", 90)).last() == "Bank to c at 0"
   expect describe(beside_idle_room("Mon 00:00-02:00", 91)).last() == "Bank to d at 0"
 }
 
-test "it doesn't wait for a reinstall that's overdue" {
+test "a customer doesn't wait for a reinstall that's overdue" {
   campaign = beside_idle_room("Mon 00:00-12:00")
   server = server_id(campaign, "d")
   version = campaign.target()
@@ -151,7 +151,7 @@ test "it doesn't wait for a reinstall that's overdue" {
   expect describe(campaign, fleet: fleet).last() == "Bank to c at 0"
 }
 
-test "it may take room on the server that's to be emptied next, and then no spare is reinstalled" {
+test "a customer that can't wait may take the next spare's room, and then none is reinstalled" {
   window = each("Mon 00:00-02:00", "Mon 00:00-03:00")
   servers: List<(Amount, Str)> = [(100, "1"), (100, "2"), (100, "3"), (100, "1")]
   customers = [client("Bank", 20, "a", window), school(10, "b")]
