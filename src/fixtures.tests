@@ -129,3 +129,10 @@ pub fn lone(
 ) -> CampaignFile {
   file_with(["1", "2"], [(100, "1"), spare], [customer], last_day)
 }
+
+pub const no_servers_json = """
+  \{
+    "first_day": "2027-03-01", "last_day": "2027-03-31",
+    "versions": [\{"name": "1"}], "servers": [], "customers": []
+  }
+  """
