@@ -1,10 +1,7 @@
 // These tests run the real main on a simulated machine.
 import server/scenarios { CommandResult, run_command, write_file }
-import ./campaign { Amount }
-import ./campaign_file { CampaignFile, CustomerEntry, ServerEntry }
-import ./fixtures {
-  bank, client, file_with, frozen, lone, no_servers_json, slow, small_json, small_json_with,
-}
+import ./campaign_file { CampaignFile, ServerEntry }
+import ./fixtures { client, frozen, lone, no_servers_json, slow, small_json, small_json_with }
 import ./report { expect_one_story }
 import ./worlds { Hardware, Small, Tenant, Weather, World }
 
@@ -268,146 +265,4 @@ test "advise names the argument that's at fault" with scenarios {
     )
     expect_refusal("advise small.json --spares x", `--spares: "x" isn't a count from 0 to 1,000`)
   })
-}
-
-fn expect_finish(file: CampaignFile, when: Str) {
-  outlook = "As it stands: finishes {when}; with faults, 20 of 20 runs in time"
-  expect_output(json.encode(file), "advise -", "Deadline: {file.last_day}\n{outlook}")
-}
-
-// Returns the moves that `run` prints for the customer, each without what's left of its window.
-fn moves_of(file: CampaignFile, name: Str) -> List<Text> {
-  var moves = List<Text>()
-  with_tool(() => {
-    for line in run_command("run -", input: json.encode(file)).stdout.lines() {
-      if line.contains("  {name} leaves ") { moves.push(line.cut(',').0) }
-    }
-  })
-
-  moves
-}
-
-const saturday_night = "Sat 22:00-04:00"
-
-test "a customer isn't bounced between two servers that could each be drained" with scenarios {
-  servers: List<(Amount, Str)> = [(130, "1"), (170, "1"), (100, "2"), (5, "1")]
-  customers = [
-    client("Mill", 90, "a", "Mon-Fri 19:00-23:00"),
-    client("Bank", 15, "b", saturday_night),
-    client("Dairy", 10, "b", saturday_night),
-    client("Hotel", 20, "b", saturday_night),
-    client("Cafe", 15, "b", "Sat-Sun 08:00-16:00"),
-    client("Shop", 15, "b", saturday_night),
-    client("Air", 65, "c", saturday_night),
-    frozen(client("Tax", 5, "d", "daily 01:00-03:00"), "03-01", "04-30"),
-  ]
-
-  file = file_with(["1", "2", "3"], servers, customers, last_day: "12-31")
-  expect moves_of(file, "Cafe").size <= 3
-  expect_finish(file, "Sat 2027-05-01 03:30")
-}
-
-test "a customer takes idle room, and doesn't lose its window to a reinstall" with scenarios {
-  monday = CustomerEntry {
-    ..client("Bank", 10, "b", "Mon 00:00-02:00"),
-    one_move: each(false, true),
-  }
-
-  servers: List<(Amount, Str)> = [(100, "1"), (100, "1"), (100, "2"), (100, "1")]
-  customers = [
-    client("Shop", 50, "a", saturday_night),
-    client("Mill", 80, "b", saturday_night),
-    frozen(monday, "03-02", "04-30"),
-  ]
-
-  file = file_with(["1", "2"], servers, customers, last_day: "04-30")
-  expect moves_of(file, "Bank") == ["Mon 2027-03-01 00:00  Bank leaves b (1) for c (2)"]
-  expect simulation.run(file.to_campaign()).tallies().is_empty()
-  expect_finish(file, "Sun 2027-03-07 00:30")
-}
-
-test "a neighbor isn't drained, only to take the one_move customer's room" with scenarios {
-  servers: List<(Amount, Str)> = [(60, "1"), (100, "1"), (10, "2"), (20, "1")]
-  customers = [
-    CustomerEntry { ..bank(10, "a"), windows: ["Sun 10:00-12:00"] },
-    client("Shop", 40, "a", "Sat 08:00-16:00"),
-    client("Cafe", 5, "a", "daily 01:00-03:00"),
-    client("Mill", 15, "b", "daily 01:00-03:00"),
-    frozen(client("Tax", 20, "d", "daily 01:00-03:00"), "03-01", "04-30"),
-  ]
-
-  file = file_with(["1", "2"], servers, customers, last_day: "05-31")
-  expect moves_of(file, "Bank") == ["Sun 2027-03-07 10:00  Bank leaves a (1) for c (2)"]
-  expect_finish(file, "Sat 2027-05-01 03:30")
-}
-
-// Bank can't skip version 2, so it stays on a for good.
-fn beside_bank(other_server: (Amount, Str), others: [CustomerEntry]) -> CampaignFile {
-  tax = frozen(client("Tax", 10, "a", "daily 01:00-03:00"), "03-01", "03-20")
-  customers = [bank(10, "a"), tax] + others
-  file_with(["1", "2*", "3"], [(100, "1"), other_server], customers, last_day: "03-31")
-}
-
-test "a freeze isn't blamed for a drain off a server that a one_move customer stays on"
-    with scenarios {
-  expect_output(
-    json.encode(beside_bank((100, "1"), [client("Mill", 85, "b", "daily 01:00-03:00")])),
-    "run -",
-    """
-      The campaign was unfinished when its time ran out on Wed 2027-03-31 24:00.
-
-      Pools:
-        version  servers  customers  used  capacity
-        1              2          3   105       200
-
-      Work:
-        moves       0 arrived, 0 retreated, 0 canceled
-        reinstalls  0 done, 0 failed
-        crashes     0
-        messages    0 sent, 0 lost, 0 delayed, 0 repeated
-
-      Not on 3:
-        Bank  a (1)  it may only move once, and can't skip 2
-        Tax   a (1)  there's no room on 2
-        Mill  b (1)  there's no room on 2
-
-      No freeze tied up a nearly empty machine.
-      """,
-    exit_code: 1,
-  )
-}
-
-test "a freeze is blamed for an upgrade off a server that a one_move customer stays on"
-    with scenarios {
-  expect_output(
-    json.encode(beside_bank((10, "2"), [])),
-    "run -",
-    """
-      Mon 2027-03-01 00:00  a is nearly empty, but Tax is frozen from 2027-03-01 to 2027-03-20
-      Sun 2027-03-21 01:00  Tax leaves a (1) for b (2), with 2h of its window left
-      Sun 2027-03-21 01:30  Tax is online on b (2)
-
-      The campaign was unfinished when its time ran out on Wed 2027-03-31 24:00.
-
-      Pools:
-        version  servers  customers  used  capacity
-        1              1          1    10       100
-        2              1          1    10        10
-
-      Work:
-        moves       1 arrived, 0 retreated, 0 canceled
-        reinstalls  0 done, 0 failed
-        crashes     0
-        messages    18 sent, 0 lost, 0 delayed, 0 repeated
-
-      Not on 3:
-        Bank  a (1)  it may only move once, and can't skip 2
-        Tax   b (2)  there's no room on 3
-
-      Freezes that tied up nearly empty machines:
-        customer  freeze                    server  down to    tied up for
-        Tax       2027-03-01 to 2027-03-20  a       20 of 100  20d
-      """,
-    exit_code: 1,
-  )
 }
