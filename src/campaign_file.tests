@@ -1,4 +1,4 @@
-import ./fixtures { small, small_json_with }
+import ./fixtures { small, small_json, small_json_with }
 
 fn complaint(from: Str, to: Str) -> Text {
   _ = parse(small_json_with([(from, to)])) catch e { return e.message }
@@ -65,4 +65,11 @@ test "any other value of one_move is refused by name" {
   value = each(`"yes"`, `"true"`, "1", "0", "null", "[]", `{}`)
   expect complaint(`"size": 30`, "\"size\": 30, \"one_move\": {value}")
     .contains("customers[1].one_move")
+}
+
+test "a damaged file is read or refused, without a panic" (position: u16, new_byte: u8?) {
+  var input = copy small_json
+  index = Int(position) % input.size
+  if new_byte is some(byte) { input[index] = byte } else { input.truncate(index) }
+  _ = parse(input) catch InvalidCampaign(_) {}
 }

@@ -1,11 +1,9 @@
-// These tests run the real main on a simulated machine.
+// The command line's options and refusals, and the helpers that the main_*.tests files share. All
+// of these tests run the real main on a simulated machine.
 import server/scenarios { CommandResult, run_command, write_file }
 import ./campaign_file { CampaignFile, ServerEntry }
 import ./fixtures { client, frozen, lone, no_servers_json, slow, small_json, small_json_with }
-import ./report { expect_one_story }
-import ./worlds { Hardware, Small, Tenant, Weather, World }
-
-const small_output: [u8] = embed "../test/small.out"
+import ./worlds { Small, Weather, World }
 
 pub fn with_tool(scene: fn()) {
   scenarios.run(main, autostart: false, () => {
@@ -36,14 +34,6 @@ test "check accepts a good campaign, and says what's wrong with a bad one" with 
   })
 }
 
-test "run prints the timeline and the summary" with scenarios {
-  with_tool(() => {
-    expect run_command("run small.json") == CommandResult { stdout: small_output.utf8_lossy() }
-    expect run_command("run - --summary", input: small_json.utf8_lossy()).stdout
-      .starts_with("The campaign finished")
-  })
-}
-
 test "the seed chooses the faults, and --no-faults turns them off" with scenarios {
   with_tool(() => {
     faults = `"faults": {"delayed_message_percent": 50}, "servers"`
@@ -60,97 +50,6 @@ test "a sample can be piped into a run" with scenarios {
     expect run_command("run - --summary", input: file).exit_code == 0
     expect file.contains(`"freezes": []`) and not file.contains("one_move")
   })
-}
-
-fn run_and_read(world: World, faults: Faults, seed: Int) {
-  file = campaign_file.CampaignFile { ..world.file(), faults }
-  ended = simulation.run(world.campaign(), faults, seed)
-  with_tool(() => {
-    result = run_command("run - --seed {seed}", input: json.encode(file))
-    expect result.stderr.is_empty()
-    expect_one_story(world, ended, result.stdout, result.exit_code)
-  })
-}
-
-test "the timeline, the summary and the exit code tell one story" (
-  world: World,
-  weather: Weather?,
-  seed: u8,
-) with scenarios {
-  set_time_limit(120s)
-  run_and_read(world, weather?.faults() else Faults {}, seed)
-}
-
-// Drawn campaigns seldom have a move that's still going on when its window closes.
-test "the output tells one story when news comes late in a window that ends the campaign" (seed: u8)
-    with scenarios {
-  set_time_limit(120s)
-  tenant = Tenant {
-    size: 1,
-    server: 0,
-    move_minutes: 30,
-    retreat_minutes: 15,
-    periods: [:timed(:daily, (23, 0), (1, 0), none)],
-    freezes: [],
-  }
-
-  last_version = Hardware { version: 3, extra_room: 10 }
-  world = World {
-    more_days: 1,
-    is_required: [false; 4],
-    servers: [Hardware { version: 0, extra_room: 1 }, last_version, last_version, last_version],
-    tenants: List.filled(8, tenant),
-  }
-
-  faults = Faults { lost_message_percent: 40, delayed_message_percent: 40, failed_move_percent: 40 }
-  run_and_read(world, faults, seed)
-}
-
-// The order takes a minute to reach cedar, so its answer is still on the way at midnight.
-test "a campaign is finished when its servers are, though the controller hasn't heard"
-    with scenarios {
-  with_tool(() => {
-    faults = `"faults": {"delayed_message_percent": 100, "max_delay_minutes": 1}`
-    write_file("c.json", small_json_with([
-      (`"version": "7.0"},`, `"version": "9.0"},`),
-      (`"version": "7.1"`, `"version": "9.0"`),
-      (`"2027-03-31"`, "\"2027-03-01\", \"reinstall_minutes\": 1439, {faults}"),
-    ]))
-
-    result = run_command("run c.json")
-    expect result.stdout.contains("24:00  cedar joins the 9.0 pool")
-    expect result.stdout.contains("The campaign finished on Mon 2027-03-01 24:00, after 1d.")
-    expect result.exit_code == 0
-  })
-}
-
-fn expect_unfinished(changes: [(Str, Str)], explanation: Str) {
-  write_file("c.json", small_json_with(changes))
-  result = run_command("run c.json --summary")
-  expect result.exit_code == 1 and result.stdout.contains(explanation)
-}
-
-test "an unfinished campaign exits with 1, and says what each customer waits for" with scenarios {
-  with_tool(() => {
-    expect_unfinished([("2027-03-15", "9999-12-31")], "it's frozen from 2027-03-01 to 9999-12-31")
-    expect_unfinished([("2027-03-15", "2027-03-31")], "it's frozen from 2027-03-01 to 2027-03-31")
-    expect_unfinished([("22:00-04:00", "22:00-23:00")], "Acme  ash (7.0)  no window has the 3h")
-    expect_unfinished(
-      [("2027-03-31", "2027-03-12")],
-      "cedar (8.0)  time ran out before its next move",
-    )
-    expect_unfinished(
-      [(`"cedar", "capacity": 100`, `"cedar", "capacity": 5`), (`"size": 60`, `"size": 61`)],
-      "there's no room on 8.0",
-    )
-  })
-}
-
-test "a damaged file is read or refused, without a panic" (position: u16, new_byte: u8?) {
-  var input = copy small_json
-  index = Int(position) % input.size
-  if new_byte is some(byte) { input[index] = byte } else { input.truncate(index) }
-  _ = campaign_file.parse(input) catch InvalidCampaign(_) {}
 }
 
 test "a waiver takes a customer's exact name, and may be repeated" with scenarios {
@@ -174,7 +73,7 @@ test "run prints just what it would for a file that's edited by hand" (
   spares: Small,
 ) with scenarios {
   set_time_limit(120s)
-  file = campaign_file.CampaignFile { ..world.file(), faults: weather?.faults() else Faults {} }
+  file = CampaignFile { ..world.file(), faults: weather?.faults() else Faults {} }
   var edited = copy file, options = " --spares {spares}"
   for place in waived.filter(place => place < file.customers.size) {
     edited.customers[place].freezes = []

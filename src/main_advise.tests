@@ -1,7 +1,7 @@
 // What `advise` prints, and how it exits.
 import json
 import server/scenarios { run_command }
-import ./campaign_file { CustomerEntry }
+import ./campaign_file { CampaignFile, CustomerEntry }
 import ./faults { Faults }
 import ./fixtures {
   client, crowded_json, deadline_json, frozen, lone, no_servers_json, small_json, small_json_with,
@@ -22,7 +22,7 @@ fn ask(question: Question) {
   var options = "--by {worlds.date(question.by)} --spares {question.spares}"
   for customer in question.waived { options.add(" --waive c{customer}") }
   for customer in question.refused { options.add(" --refused c{customer}") }
-  file = campaign_file.CampaignFile { ..question.world.file(), faults: question.faults }
+  file = CampaignFile { ..question.world.file(), faults: question.faults }
   with_tool(() => {
     result = run_command("advise - {options}", input: json.encode(file))
     expect result.stderr.is_empty()
