@@ -121,6 +121,8 @@ pub fn solo(window: Str = "Sat 22:00-06:00") -> CustomerEntry {
   slow(client("Solo", 10, "a", window))
 }
 
+pub fn mill(size: Amount) -> CustomerEntry { slow(client("Mill", size, "a", "Sat 22:00-04:00")) }
+
 // The customer has a to itself, on version 1 of 2. The spare, b, is a capacity and a version.
 pub fn lone(
   customer: CustomerEntry,

@@ -2,7 +2,9 @@
 // of these tests run the real main on a simulated machine.
 import server/scenarios { CommandResult, run_command, write_file }
 import ./campaign_file { CampaignFile, ServerEntry }
-import ./fixtures { client, frozen, lone, no_servers_json, slow, small_json, small_json_with }
+import ./fixtures {
+  client, file_with, frozen, lone, mill, no_servers_json, slow, small_json, small_json_with,
+}
 import ./worlds { Small, Weather, World }
 
 pub fn with_tool(scene: fn()) {
@@ -31,6 +33,18 @@ test "check accepts a good campaign, and says what's wrong with a bad one" with 
       == CommandResult { exit_code: 2, stderr: "pools: two servers are named ash\n" }
     expect run_command("check x")
       == CommandResult { exit_code: 2, stderr: "pools: \"x\": no such file or folder\n" }
+  })
+}
+
+test "check accepts a server that's exactly full, and refuses one that holds more" with scenarios {
+  shop = client("Shop", 75, "a", "daily 01:00-03:00")
+  var file = file_with(["1", "2"], [(100, "1"), (100, "2")], [mill(25), shop])
+  expect_output(json.encode(file), "check -", "2 customers on 2 servers")
+
+  file.customers[1].size = 76
+  with_tool(() => {
+    write_file("c.json", json.encode(file))
+    expect_refusal("check c.json", "server a holds 101, but has room for 100")
   })
 }
 
@@ -163,5 +177,13 @@ test "advise names the argument that's at fault" with scenarios {
       `"Acme" can't be both waived and refused`,
     )
     expect_refusal("advise small.json --spares x", `--spares: "x" isn't a count from 0 to 1,000`)
+  })
+}
+
+test "advise refuses to take its only frozen customer as both waived and refused" with scenarios {
+  with_tool(() => {
+    write_file("c.json", json.encode(lone(frozen(mill(25), "03-01", "03-20"), last_day: "03-14")))
+    message = `"Mill" can't be both waived and refused`
+    expect_refusal("advise c.json --waive Mill --refused Mill", message)
   })
 }

@@ -1,10 +1,10 @@
 // What `run` prints, and how it exits.
 import json
 import server/scenarios { CommandResult, run_command, write_file }
-import ./campaign_file { CampaignFile }
+import ./campaign_file { CampaignFile, CustomerEntry }
 import ./faults { Faults }
-import ./fixtures { small_json, small_json_with }
-import ./main { with_tool }
+import ./fixtures { lone, mill, small_json, small_json_with }
+import ./main { expect_output, with_tool }
 import ./report { expect_one_story }
 import ./simulation
 import ./worlds { Hardware, Tenant, Weather, World }
@@ -52,6 +52,59 @@ test "an unfinished campaign exits with 1, and says what each customer waits for
 }
 
 // The order takes a minute to reach cedar, so its answer is still on the way at midnight.
+test "a move can use two windows that touch across the end of the week" with scenarios {
+  customer = CustomerEntry { ..mill(25), windows: ["Sun 23:00-24:00", "Mon 00:00-00:30"] }
+  var file = lone(customer, last_day: "03-14")
+  file.faults.lost_message_percent = 100
+  expect_output(
+    json.encode(file),
+    "run - --no-faults --summary",
+    """
+      The campaign finished on Mon 2027-03-08 02:00, after 7d 2h.
+
+      Pools:
+        version  servers  customers  used  capacity
+        2              2          1    25       200
+
+      Work:
+        moves       1 arrived, 0 retreated, 0 canceled
+        reinstalls  1 done, 0 failed
+        crashes     0
+        messages    55 sent, 0 lost, 0 delayed, 0 repeated
+
+      No freeze tied up a nearly empty machine.
+      """,
+  )
+}
+
+test "the summary says so when two windows that touch are a minute too short" with scenarios {
+  customer = CustomerEntry { ..mill(25), windows: ["Sun 23:00-24:00", "Mon 00:00-00:29"] }
+  expect_output(
+    json.encode(lone(customer, last_day: "03-14")),
+    "run -",
+    """
+      The campaign was unfinished when its time ran out on Sun 2027-03-14 24:00.
+
+      Pools:
+        version  servers  customers  used  capacity
+        1              1          1    25       100
+        2              1          0     0       100
+
+      Work:
+        moves       0 arrived, 0 retreated, 0 canceled
+        reinstalls  0 done, 0 failed
+        crashes     0
+        messages    0 sent, 0 lost, 0 delayed, 0 repeated
+
+      Not on 2:
+        Mill  a (1)  no window has the 1h 30m that its move and retreat need
+
+      No freeze tied up a nearly empty machine.
+      """,
+    exit_code: 1,
+  )
+}
+
 test "a campaign is finished when its servers are, though the controller hasn't heard"
     with scenarios {
   with_tool(() => {
