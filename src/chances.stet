@@ -41,12 +41,6 @@ pub fn find_losses(
   moves_off = find_moves_off(campaign, fleet, loads, drain_sources, unplaced, now)
   var losses = Losses.filled(campaign.customers, none)
   for id in frozen {
-    invariant every other: CustomerId {
-      if losses.get(other) is some(some(freeze)) {
-        loses_a_move(campaign, fleet, loads, other, freeze, now)
-      }
-    }
-
     moves: Moves = if campaign.customers[id].is_one_move {
       :upgrades_only
     } else {

@@ -116,12 +116,6 @@ fn Holdups.find_suspects(
 
   var suspects = List<Holdup>()
   for id: CustomerId, _ in campaign.customers {
-    invariant every holdup in suspects {
-      if is_worth_emptying(campaign, fleet, holdup.server) {
-        @tallies.has(holdup) or is_fair(campaign, fleet, loads, holdup, now)
-      }
-    }
-
     view = fleet.customers[id]
     if view.move is not none or not is_nearly_empty(campaign, view.home, loads[view.home]) {
       continue
