@@ -377,7 +377,7 @@ fn cheapest_server(campaign: Campaign, cost_of: fn(ServerId) -> Cost?) -> Server
 // Returns none unless the server is open to arrivals, has the room, and runs one of the versions or
 // is a spare.
 fn Slot.cost(self, room: Int, versions: Versions) -> Cost? {
-  if @role is :next_spare | :draining or @free < room { return none }
+  if @free < room or @role is :next_spare | :draining { return none }
   needs_reinstall = not @runs_one_of(versions)
   if needs_reinstall and @role is not :spare { return none }
   (@role is :spare, needs_reinstall, @free)
